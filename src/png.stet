@@ -1,0 +1,26 @@
+// Reads and writes pictures as PNG files.
+import ./libpng { Libpng }
+import ./picture { Picture, pixel_of }
+
+pub data Error { reason: Text }
+
+// Colors are taken as they're stored, without applying gamma or a color profile.
+pub fn decode(file: [u8]) -> Picture {
+  raster = Libpng.decode(file) catch e { fail Error { reason: e.message } }
+  Picture { width: raster.width, height: raster.height, pixels: raster.pixels.map(pixel_of) }
+}
+
+// The file is read back before it's returned, since nothing is proved about libpng.
+pub fn encode(image: Picture) -> List<u8> {
+  claim if succeeds { decode(file: result) returned image }
+
+  file = Libpng.encode(image.pixels, image.width, image.height) catch e {
+    fail Error { reason: e.message }
+  }
+
+  if decode(file) != image {
+    fail Error { reason: "it reads back as a different picture" }
+  }
+
+  file
+}

@@ -1,0 +1,67 @@
+// These tests call the real libpng. The samples were made without it.
+import codec
+import ./sketches { sketch }
+
+// 3 by 1, with 2 bits a pixel: hidden white, half transparent red, and blue.
+const with_palette = "iVBORw0KGgoAAAANSUhEUgAAAAMAAAABAgMAAABmjvwnAAAACVBMVEX/////AAAAAP+3l+0c"
+  + "AAAAAnRSTlMAgJsrThgAAAAKSURBVHjaY5AAAAAaABmAAI67AAAAAElFTkSuQmCC"
+
+// 2 by 2, with the grays 0x10, 0x20, 0x30 and 0x40.
+const interlaced_gray = "iVBORw0KGgoAAAANSUhEUgAAAAIAAAACCAAAAAEg2mJuAAAAD0lEQVR42mMQYFBgMHAAAAGH"
+  + "AKEfRG2XAAAAAElFTkSuQmCC"
+
+// 2 by 1, with a gamma of 1: 0x102030, and then 0xff00ff, which is named as transparent.
+const linear_with_key = "iVBORw0KGgoAAAANSUhEUgAAAAIAAAABCAIAAAB7QOjdAAAABGdBTUEAAYagMeiWXwAAAAZ0"
+  + "Uk5TAP8AAAD/icAvkAAAAA9JREFUeNpjEFAw+M/wHwAFwwJfW5uRVQAAAABJRU5ErkJggg=="
+
+// 1 by 1, with the gray 0x1234.
+const sixteen_bits = "iVBORw0KGgoAAAANSUhEUgAAAAEAAAABEAAAAABq7kcWAAAAC0lEQVR42mMQMgEAAFsARwVf"
+  + "bIIAAAAASUVORK5CYII="
+
+// It says that it is 900,000 by 900,000.
+const boastful = "iVBORw0KGgoAAAANSUhEUgANu6AADbugCAYAAADQvZGPAAAAC0lEQVR42mNgAAIAAAUAAen6"
+  + "3NgAAAAASUVORK5CYII="
+
+fn sample(text: Str) -> List<u8> { codec.from_base64(text) else panic("a sample is base64") }
+
+test "each kind of PNG is read with its exact colors" {
+  expect decode(sample(with_palette)).pixels == [0, 0xff00_0080, 0x0000_ffff]
+  expect decode(sample(linear_with_key)).pixels == [0x1020_30ff, 0]
+  expect decode(sample(interlaced_gray))
+    == Picture { width: 2, height: 2, pixels: [0x1010_10ff, 0x2020_20ff, 0x3030_30ff, 0x4040_40ff] }
+}
+
+test "a picture whose colors wouldn't survive is refused" {
+  expect decode(sample(sixteen_bits)) fails Error {
+    reason: "it has 16 bits a channel, and sheets have 8",
+  }
+}
+
+test "a size that the file can't hold is refused before memory is taken for it" {
+  expect decode(sample(boastful)) fails Error {
+    reason: "the file is too short for its width and height",
+  }
+}
+
+test "a file that's cut short or has a changed byte is refused" {
+  file = sample(with_palette)
+  for at in 0..file.size {
+    expect decode(file[..at]) fails Error { .. }
+
+    var changed = copy file
+    changed[at] ^= 1
+    expect decode(changed) fails Error { .. }
+  }
+}
+
+type Small = Int where 1 <= it <= 9
+
+test "what's written reads back the same" (width: Small, height: Small, seed: u32) {
+  image = Picture.drawn_by(width, height, (x, y) => pixel_of(seed *% u32(1 + x + 9 * y)))
+  expect decode(encode(image)) == image
+}
+
+test "a file that libpng got wrong isn't returned" {
+  Libpng.encode.answer_next(sample(with_palette))
+  expect encode(sketch("abc")) fails Error { reason: "it reads back as a different picture" }
+}

@@ -1,0 +1,15 @@
+// What's to be packed.
+import ./geometry { Offset, SheetSpec }
+import ./old_module { OldModule }
+import ./picture { Picture }
+
+pub data Icon { name: Text, picture: Picture, is_upright: Bool = false }
+pub data Job { icons: List<Icon>, spec: SheetSpec, may_turn: Bool = false }
+
+// An icon without its transparent border, and where that part was in the whole.
+pub data Trimmed { picture: Picture, left: Offset, top: Offset }
+
+pub fn Icon.trimmed(self) -> Trimmed {
+  kept = OldModule.trim(@picture.pixels, @picture.width, @picture.height)
+  Trimmed { picture: @picture.cropped(kept), left: kept.x, top: kept.y }
+}

@@ -1,0 +1,95 @@
+// Cuts every icon back out of a finished atlas, and checks it against the job. Nothing about the
+// packers or the drawing is taken on trust.
+import ./atlas { Atlas, Frame }
+import ./geometry { Offset, Rect, SheetSpec }
+import ./job { Icon, Job }
+import ./picture { Picture, Pixel, clear }
+import ./promises
+
+pub type Fault =
+  | wrong_icon_count
+  | sheet_too_large
+  | wrong_pixels(icon: Text)
+  | lost_padding(icon: Text)
+  | turned(icon: Text)
+
+// Returns the first thing that's wrong with the atlas.
+pub fn find_fault(job: Job, atlas: Atlas) -> Fault? {
+  claim (result is none) == promises.is_sound(job, atlas)
+
+  if atlas.frames.size != job.icons.size { return :wrong_icon_count }
+  if atlas.sheets.any(sheet => sheet.width > job.spec.width or sheet.height > job.spec.height) {
+    return :sheet_too_large
+  }
+
+  for i, icon in job.icons {
+    if find_icon_fault(job, icon, atlas.frames[i], atlas) is some(fault) { return fault }
+  }
+
+  none
+}
+
+fn find_icon_fault(job: Job, icon: Icon, frame: Frame, atlas: Atlas) -> Fault? {
+  claim (result is none) == promises.is_kept(job, icon, frame, atlas)
+
+  padding = job.spec.padding
+  sheet = atlas.sheets.get(frame.sheet) else return :wrong_pixels(icon.name)
+  if not is_padded(frame.area, sheet, padding) { return :lost_padding(icon.name) }
+  if atlas.frames.any(other => crowds(frame, other, padding)) { return :lost_padding(icon.name) }
+  if not cuts_out_as(icon, frame, sheet) { return :wrong_pixels(icon.name) }
+  if frame.is_turned and (icon.is_upright or not job.may_turn) { return :turned(icon.name) }
+  none
+}
+
+fn crowds(frame: Frame, other: Frame, padding: Offset) -> Bool {
+  claim result == not promises.keeps_away(frame, other, padding)
+
+  frame.sheet == other.sheet
+    and frame.area != other.area
+    and not frame.area.is_apart(other.area, padding)
+}
+
+fn is_padded(area: Rect, sheet: Picture, padding: Offset) -> Bool {
+  claim result == promises.has_clear_border(area, sheet, padding)
+  claim if result {
+    area.right() <= sheet.width and area.bottom() <= sheet.height
+  }
+
+  for y in area.y - padding..area.bottom() + padding {
+    for x in area.x - padding..area.right() + padding {
+      if not (0 <= x < sheet.width and 0 <= y < sheet.height) { return false }
+      is_inside = area.x <= x < area.right() and area.y <= y < area.bottom()
+      if not is_inside and sheet.at(x, y) != clear { return false }
+    }
+  }
+
+  true
+}
+
+fn cuts_out_as(icon: Icon, frame: Frame, sheet: Picture) -> Bool {
+  require frame.area.right() <= sheet.width, frame.area.bottom() <= sheet.height
+  claim result == promises.is_rebuilt(icon, frame, sheet)
+
+  if frame.name != icon.name { return false }
+  if frame.width != icon.picture.width or frame.height != icon.picture.height { return false }
+  for y in 0..frame.height {
+    for x in 0..frame.width {
+      if icon.picture.at(x, y) != cut_pixel(frame, sheet, x, y) { return false }
+    }
+  }
+
+  true
+}
+
+// Returns the pixel that belongs at x and y in the whole icon.
+fn cut_pixel(frame: Frame, sheet: Picture, x: Offset, y: Offset) -> Pixel {
+  require frame.area.right() <= sheet.width, frame.area.bottom() <= sheet.height
+  claim result == promises.rebuilt_pixel(frame, sheet, x, y)
+
+  area = frame.area
+  column = x - frame.left
+  row = y - frame.top
+  (across, down) = if frame.is_turned { (area.width - 1 - row, column) } else { (column, row) }
+  if not (0 <= across < area.width and 0 <= down < area.height) { return clear }
+  sheet.at(area.x + across, area.y + down)
+}

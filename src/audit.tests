@@ -1,0 +1,64 @@
+// The audit is proved to match the promises, so these tests try both on atlases made by hand.
+import ./sketches { sketch }
+
+fn example_job() -> Job {
+  Job {
+    icons: [
+      Icon { name: "bar", picture: sketch(".../.ab") },
+      Icon { name: "dot", picture: sketch("c") },
+      Icon { name: "blank", picture: sketch(".") },
+    ],
+    spec: SheetSpec { width: 7, height: 4, padding: 1 },
+    may_turn: true,
+  }
+}
+
+fn dot_frame(name: Str, x: Offset) -> Frame {
+  area = Rect { x, y: 1, width: 1, height: 1 }
+  Frame { name, width: 1, height: 1, left: 0, top: 0, sheet: 0, area, is_turned: false }
+}
+
+fn example_atlas() -> Atlas {
+  area = Rect { x: 1, y: 1, width: 1, height: 2 }
+  bar = Frame { name: "bar", width: 3, height: 2, left: 1, top: 1, sheet: 0, area, is_turned: true }
+  Atlas {
+    sheets: [sketch("......./.a.c.../.b...../.......")],
+    frames: [bar, dot_frame("dot", 3), dot_frame("blank", 5)],
+  }
+}
+
+fn fault_after(change: fn(edit Job, edit Atlas)) -> Fault? {
+  var job = example_job(), atlas = example_atlas()
+  change(edit job, edit atlas)
+  find_fault(job, atlas)
+}
+
+test "a sound atlas passes" { expect find_fault(example_job(), example_atlas()) is none }
+
+test "wrong pixels and wrong coordinates are found" {
+  turned_the_wrong_way = sketch("......./.b.c.../.a...../.......")
+  expect fault_after((_, atlas) => atlas.sheets[0] = turned_the_wrong_way) == :wrong_pixels("bar")
+  expect fault_after((_, atlas) => atlas.frames[0].left = 0) == :wrong_pixels("bar")
+  expect fault_after((_, atlas) => atlas.frames[0].width = 4) == :wrong_pixels("bar")
+  expect fault_after((_, atlas) => atlas.frames[0].is_turned = false) == :wrong_pixels("bar")
+  expect fault_after((_, atlas) => atlas.frames[1].sheet = 1) == :wrong_pixels("dot")
+  expect fault_after((_, atlas) => atlas.frames[1].name = "other") == :wrong_pixels("dot")
+  expect fault_after((_, atlas) => atlas.frames.truncate(2)) == :wrong_icon_count
+}
+
+test "a visible pixel that was trimmed away is found" {
+  expect fault_after((job, _) => job.icons[0].picture = sketch("z../.ab")) == :wrong_pixels("bar")
+}
+
+test "lost padding is found, at an edge, under a stray pixel and beside a transparent picture" {
+  stray = sketch("......./.a.c.../.b..z../.......")
+  expect fault_after((_, atlas) => atlas.frames[2].area.x = 6) == :lost_padding("blank")
+  expect fault_after((_, atlas) => atlas.sheets[0] = stray) == :lost_padding("dot")
+  expect fault_after((_, atlas) => atlas.frames[2].area.x = 4) == :lost_padding("dot")
+  expect fault_after((job, _) => job.spec.height = 3) == :sheet_too_large
+}
+
+test "a turn that isn't allowed is found" {
+  expect fault_after((job, _) => job.icons[0].is_upright = true) == :turned("bar")
+  expect fault_after((job, _) => job.may_turn = false) == :turned("bar")
+}

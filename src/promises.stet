@@ -1,0 +1,78 @@
+// The rules in NOTES.md, as terms for claims. They follow README.md's words, and share no logic
+// with the code that draws sheets or with the audit that checks them.
+import ./atlas { Atlas, Frame }
+import ./geometry { Rect, SheetSpec }
+import ./job { Icon, Job }
+import ./picture { Picture }
+
+// Rules 1 to 3, which both versions have to keep.
+pub spec fn is_sound(job: Job, atlas: Atlas) -> Bool {
+  atlas.frames.size == job.icons.size
+    and (every sheet in atlas.sheets { is_small_enough(sheet, job.spec) })
+    and (every i in 0..job.icons.size { is_kept(job, job.icons[i], atlas.frames[i], atlas) })
+}
+
+pub spec fn is_small_enough(sheet: Picture, spec: SheetSpec) -> Bool {
+  sheet.width <= spec.width and sheet.height <= spec.height
+}
+
+pub spec fn is_kept(job: Job, icon: Icon, frame: Frame, atlas: Atlas) -> Bool {
+  frame.sheet < atlas.sheets.size
+    and is_rebuilt(icon, frame, atlas.sheets[frame.sheet])
+    and has_clear_border(frame.area, atlas.sheets[frame.sheet], job.spec.padding)
+    and (every other in atlas.frames { keeps_away(frame, other, job.spec.padding) })
+    and (if frame.is_turned { job.may_turn and not icon.is_upright } else { true })
+}
+
+pub spec fn is_rebuilt(icon: Icon, frame: Frame, sheet: Picture) -> Bool {
+  frame.name == icon.name
+    and frame.width == icon.picture.width
+    and frame.height == icon.picture.height
+    and every y in 0..frame.height {
+      every x in 0..frame.width {
+        pixel(icon.picture, x, y) == rebuilt_pixel(frame, sheet, x, y)
+      }
+    }
+}
+
+// To rebuild an icon, cut its area out of the sheet, turn that back if it was turned, and put it at
+// `left` and `top` on a transparent picture.
+pub spec fn rebuilt_pixel(frame: Frame, sheet: Picture, x: Int, y: Int) -> Int {
+  area = frame.area
+  across = if frame.is_turned { area.width - 1 - (y - frame.top) } else { x - frame.left }
+  down = if frame.is_turned { x - frame.left } else { y - frame.top }
+  if covers(area, area.x + across, area.y + down) {
+    pixel(sheet, area.x + across, area.y + down)
+  } else {
+    0
+  }
+}
+
+// The area and its padding are on the sheet, and nothing is drawn in the padding.
+pub spec fn has_clear_border(area: Rect, sheet: Picture, padding: Int) -> Bool {
+  every y in area.y - padding..area.y + area.height + padding {
+    every x in area.x - padding..area.x + area.width + padding {
+      pixel(sheet, x, y) == 0 or (covers(area, x, y) and pixel(sheet, x, y) > 0)
+    }
+  }
+}
+
+// Two icons either share one stored picture, or have their padding between them.
+pub spec fn keeps_away(a: Frame, b: Frame, padding: Int) -> Bool {
+  across = max(a.area.x - b.area.x - b.area.width, b.area.x - a.area.x - a.area.width)
+  down = max(a.area.y - b.area.y - b.area.height, b.area.y - a.area.y - a.area.height)
+  a.sheet != b.sheet or a.area == b.area or max(across, down) >= padding
+}
+
+pub spec fn covers(area: Rect, x: Int, y: Int) -> Bool {
+  area.x <= x < area.x + area.width and area.y <= y < area.y + area.height
+}
+
+// This is -1 outside the picture.
+pub spec fn pixel(image: Picture, x: Int, y: Int) -> Int {
+  if 0 <= x < image.width and 0 <= y < image.height {
+    image.pixels[y * image.width + x]
+  } else {
+    -1
+  }
+}

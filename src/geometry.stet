@@ -41,3 +41,8 @@ pub fn SheetSpec.has_inside(self, area: Rect) -> Bool {
     and @padding <= area.y
     and area.bottom() + @padding <= @height
 }
+
+// Whether a picture fits on an empty sheet, without being turned.
+pub fn SheetSpec.has_room_for(self, extent: Extent) -> Bool {
+  @has_inside(Rect { x: @padding, y: @padding, width: extent.width, height: extent.height })
+}

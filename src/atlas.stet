@@ -1,4 +1,5 @@
 // Finished sheets, with the coordinates of each icon.
+import json { Json }
 import ./geometry { Extent, Offset, Placement, Rect, Side }
 import ./job { Job, Trimmed }
 import ./picture { Picture }
@@ -14,6 +15,8 @@ pub data Frame {
   area: Rect,  // The part of the sheet that holds the trimmed picture, as it lies there.
   is_turned: Bool,
 }
+
+Frame is Json { is_turned as "turned" }
 
 // The frames are in the order of the job's icons.
 pub data Atlas { sheets: List<Picture>, frames: List<Frame> }

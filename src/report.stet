@@ -1,0 +1,47 @@
+// What the command says about a run.
+import ./packer { NoRoom }
+import ./versions { FailedAudit, Outcome }
+
+pub fn summary(outcome: Outcome) -> Text {
+  frames = outcome.atlas.frames
+  stored = Set.of(frames.map(frame => (frame.sheet, frame.area))).size
+  icons = frames.size.with_noun("icon", "icons")
+  pictures = stored.with_noun("picture", "pictures")
+  "Packed {icons} as {pictures} on {sheets(outcome.atlas.sheets.size)}.\n{choice(outcome)}"
+}
+
+fn choice(outcome: Outcome) -> Text {
+  match outcome.version {
+    :free_rectangles => "Used the new packing. The old one {needs(outcome.old_count)}."
+    :shelves => "Used the old packing. The new one {needs(outcome.new_count)}."
+  }
+}
+
+fn needs(count: Size?) -> Text {
+  if count is some(n) { "needs {sheets(n)}" } else { "can't place every icon" }
+}
+
+fn sheets(count: Int) -> Text { count.with_noun("sheet", "sheets") }
+
+pub fn no_room(problem: NoRoom) -> Text {
+  match problem {
+    :for_icon(name, trimmed) => "{name} is {trimmed.width} by {trimmed.height} when trimmed, and doesn't fit on a sheet with its padding"
+  }
+}
+
+pub fn failed_audit(failure: FailedAudit) -> Text {
+  version = match failure.version {
+    :shelves => "old"
+    :free_rectangles => "new"
+  }
+
+  fault: Text = match failure.fault {
+    :wrong_icon_count => "has the wrong number of icons"
+    :sheet_too_large => "has a sheet that's too large"
+    :wrong_pixels(icon) => "doesn't give back the pixels of {icon}"
+    :lost_padding(icon) => "doesn't keep the padding of {icon}"
+    :turned(icon) => "turns {icon}"
+  }
+
+  "nothing was saved, because the {version} packing {fault}. This is a bug"
+}

@@ -12,8 +12,9 @@ pub type Fault =
   | wrong_pixels(icon: Text)
   | lost_padding(icon: Text)
   | turned(icon: Text)
+  | split_group(group: Text)
 
-// Returns the first thing that's wrong with the atlas.
+// Returns the first thing that's wrong with the atlas, apart from its groups.
 pub fn find_fault(job: Job, atlas: Atlas) -> Fault? {
   claim (result is none) == promises.is_sound(job, atlas)
 
@@ -27,6 +28,31 @@ pub fn find_fault(job: Job, atlas: Atlas) -> Fault? {
   }
 
   none
+}
+
+// Returns a group whose icons aren't all on one sheet.
+pub fn find_split_group(job: Job, atlas: Atlas) -> Text? {
+  require atlas.frames.size == job.icons.size
+  claim (result is none) == promises.keeps_groups(job, atlas)
+
+  for i, icon in job.icons {
+    for group in icon.groups {
+      if has_stray(job, atlas, group, atlas.frames[i].sheet) { return group }
+    }
+  }
+
+  none
+}
+
+fn has_stray(job: Job, atlas: Atlas, group: Text, sheet: Size) -> Bool {
+  require atlas.frames.size == job.icons.size
+  claim result == not promises.is_all_on(sheet, group, job, atlas)
+
+  for i, icon in job.icons {
+    if atlas.frames[i].sheet != sheet and icon.groups.has(group) { return true }
+  }
+
+  false
 }
 
 fn find_icon_fault(job: Job, icon: Icon, frame: Frame, atlas: Atlas) -> Fault? {

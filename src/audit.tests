@@ -62,3 +62,13 @@ test "a turn that isn't allowed is found" {
   expect fault_after((job, _) => job.icons[0].is_upright = true) == :turned("bar")
   expect fault_after((job, _) => job.may_turn = false) == :turned("bar")
 }
+
+test "a split group is found" {
+  var job = example_job(), atlas = example_atlas()
+  job.icons[0].groups = ["whole", "split"]
+  job.icons[1].groups = ["whole"]
+  job.icons[2].groups = ["split"]
+  expect find_split_group(job, atlas) is none
+  atlas.frames[2].sheet = 1
+  expect find_split_group(job, atlas) == "split"
+}

@@ -3,7 +3,9 @@ import ./geometry { Offset, SheetSpec }
 import ./old_module { OldModule }
 import ./picture { Picture }
 
-pub data Icon { name: Text, picture: Picture, is_upright: Bool = false }
+// The icons that name a group have to share a sheet.
+pub data Icon { name: Text, picture: Picture, is_upright: Bool = false, groups: List<Text> = [] }
+
 pub data Job { icons: List<Icon>, spec: SheetSpec, may_turn: Bool = false }
 
 // An icon without its transparent border, and where that part was in the whole.

@@ -4,11 +4,11 @@
 import cli
 import io
 import system
+import ./batches
 import ./geometry { Offset, SheetSpec, Side }
 import ./input
 import ./job { Job }
 import ./output
-import ./packer
 import ./png
 import ./promises
 import ./report
@@ -17,7 +17,7 @@ import ./versions
 // Only an atlas that keeps the rules is saved, and there's no other way to write a file.
 claim before output.save(_, saved) {
   any versions.pack_both_ways(job) returned outcome {
-    saved == outcome.atlas and promises.is_sound(job, saved)
+    saved == outcome.atlas and promises.is_sound(job, saved) and promises.keeps_groups(job, saved)
   }
 }
 
@@ -66,7 +66,7 @@ fn run(options: Options) {
   job = read_job(options) catch io.Error(e) { fail bad_input("{e}") }
   outcome = versions.pack_both_ways(job) catch e {
     fail match e {
-      packer.NoRoom(problem) => Failure { trouble: :no_room, message: report.no_room(problem) }
+      batches.NoRoom(problem) => Failure { trouble: :no_room, message: report.no_room(problem) }
       versions.FailedAudit(audit) => Failure { trouble: :bug, message: report.failed_audit(audit) }
     }
   }

@@ -1,13 +1,14 @@
 import ./atlas { Atlas }
 import ./audit
+import ./geometry { Extent }
 import ./job { Icon }
-import ./sample_jobs { JobRecipe, job_of }
+import ./sample_jobs { JobRecipe, job_of, with_groups }
 import ./sketches { sketch }
 
 fn packed(job: Job) -> Atlas {
   trimmed = job.icons.map(icon => icon.trimmed())
   atlas = Atlas.draw(job, trimmed, pack(job, trimmed))
-  expect audit.find_fault(job, atlas) is none
+  expect audit.find_fault(job, atlas) is none and audit.find_split_group(job, atlas) is none
   atlas
 }
 
@@ -63,4 +64,79 @@ test "an icon that only fits sideways has to be free to turn" {
   expect packed(job).frames[0].is_turned
   job.icons[0].is_upright = true
   expect packed(job) fails :for_icon("0", Extent { width: 2, height: 6 })
+}
+
+fn sheet_numbers(job: Job) -> List<Size> { packed(job).frames.map(frame => frame.sheet) }
+
+test "a group stays together, even if that takes another sheet" {
+  job = job_of(4, 4, [(4, 3), (4, 3), (4, 1), (4, 1)])
+  expect sheet_numbers(job) == [0, 1, 0, 1]
+  expect sheet_numbers(with_groups(job, ["", "", "a", "a"])) == [0, 1, 2, 2]
+}
+
+test "an icon in two groups keeps both on one sheet" {
+  job = job_of(4, 4, [(4, 2), (4, 1), (4, 1), (4, 2)])
+  expect sheet_numbers(with_groups(job, ["a", "ab", "b", ""])) == [0, 0, 0, 1]
+  expect packed(with_groups(job, ["a", "ab", "b", "b"])) fails :for_groups(["a", "b"])
+  expect packed(with_groups(job, ["a", "a", "b", "a"])) fails :for_groups(["a"])
+}
+
+test "groups that have a picture in common share a sheet if they fit, and otherwise copy it" {
+  var job = job_of(4, 6, [(4, 1), (4, 2), (4, 3), (4, 1)])
+  job.icons.push(Icon { ..job.icons[0], name: "twin" })
+  job.icons.push(Icon { ..job.icons[0], name: "loose twin" })
+  job = with_groups(job, ["a", "a", "b", "", "b", ""])
+  together = packed(job).frames
+  expect together.map(frame => frame.sheet) == [0, 0, 0, 1, 0, 0]
+  expect together[4].area == together[0].area and together[5].area == together[0].area
+
+  job.spec.height = 5
+  apart = packed(job).frames
+  expect apart[0].sheet != apart[4].sheet
+  expect Set.of(apart.map(frame => (frame.sheet, frame.area))).size == 5
+}
+
+test "a group is turned if that's the only way to fit it" {
+  job = with_groups(job_of(8, 8, [(8, 5), (3, 8)]), ["a", "a"])
+  expect packed(job) fails :for_groups(["a"])
+  expect sheet_numbers(Job { ..job, may_turn: true }) == [0, 0]
+}
+
+type Choice = Int where 0 <= it <= 7
+
+test "with groups, a picture is only stored again for a group on another sheet" (
+  recipe: JobRecipe,
+  choices: [Choice; 12],
+) {
+  letters = ["", "", "a", "b", "c", "d", "e", "ab"]
+  job = with_groups(recipe.job(), choices.first_items(recipe.icons.size).map(i => letters[i]))
+  atlas = packed(job) catch :for_groups(names) {
+    // The groups have to be too large even when there's nothing else to pack.
+    var alone = Job { ..job, icons: job.icons.filter(icon => icon.groups.any(g => names.has(g))) }
+    for edit icon in alone.icons {
+      part = icon.trimmed().picture
+      icon.is_upright = job.icons.any(twin => twin.is_upright and twin.trimmed().picture == part)
+      icon.groups = []
+    }
+
+    expect packed(alone).sheets.size > 1
+    return
+  }
+
+  parts = job.icons.map(icon => icon.trimmed().picture)
+  for i, frame in atlas.frames {
+    var is_copied = false, is_needed_here = false
+    for j, other in atlas.frames {
+      if parts[i] != parts[j] { continue }
+      if other.sheet != frame.sheet {
+        is_copied = true
+        continue
+      }
+
+      expect other.area == frame.area
+      if not job.icons[j].groups.is_empty() { is_needed_here = true }
+    }
+
+    expect is_needed_here or not is_copied
+  }
 }

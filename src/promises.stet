@@ -12,6 +12,19 @@ pub spec fn is_sound(job: Job, atlas: Atlas) -> Bool {
     and (every i in 0..job.icons.size { is_kept(job, job.icons[i], atlas.frames[i], atlas) })
 }
 
+// Rule 4, which the old module may break.
+pub spec fn keeps_groups(job: Job, atlas: Atlas) -> Bool {
+  atlas.frames.size == job.icons.size and every i in 0..job.icons.size {
+    every group in job.icons[i].groups { is_all_on(atlas.frames[i].sheet, group, job, atlas) }
+  }
+}
+
+pub spec fn is_all_on(sheet: Int, group: Text, job: Job, atlas: Atlas) -> Bool {
+  every i in 0..job.icons.size {
+    if job.icons[i].groups.has(group) { i < atlas.frames.size and atlas.frames[i].sheet == sheet }
+  }
+}
+
 pub spec fn is_small_enough(sheet: Picture, spec: SheetSpec) -> Bool {
   sheet.width <= spec.width and sheet.height <= spec.height
 }

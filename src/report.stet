@@ -1,5 +1,5 @@
 // What the command says about a run.
-import ./packer { NoRoom }
+import ./batches { NoRoom }
 import ./versions { FailedAudit, Outcome }
 
 pub fn summary(outcome: Outcome) -> Text {
@@ -11,8 +11,14 @@ pub fn summary(outcome: Outcome) -> Text {
 }
 
 fn choice(outcome: Outcome) -> Text {
+  split: Text = if outcome.split_group is some(group) {
+    ", and splits the group {group}"
+  } else {
+    ""
+  }
+
   match outcome.version {
-    :free_rectangles => "Used the new packing. The old one {needs(outcome.old_count)}."
+    :free_rectangles => "Used the new packing. The old one {needs(outcome.old_count)}{split}."
     :shelves => "Used the old packing. The new one {needs(outcome.new_count)}."
   }
 }
@@ -26,6 +32,11 @@ fn sheets(count: Int) -> Text { count.with_noun("sheet", "sheets") }
 pub fn no_room(problem: NoRoom) -> Text {
   match problem {
     :for_icon(name, trimmed) => "{name} is {trimmed.width} by {trimmed.height} when trimmed, and doesn't fit on a sheet with its padding"
+    :for_groups(names) => if names is [name] {
+      "can't fit the group {name} on one sheet"
+    } else {
+      "can't fit the groups {names.join(", ")} on one sheet, and they have icons in common"
+    }
   }
 }
 
@@ -41,6 +52,7 @@ pub fn failed_audit(failure: FailedAudit) -> Text {
     :wrong_pixels(icon) => "doesn't give back the pixels of {icon}"
     :lost_padding(icon) => "doesn't keep the padding of {icon}"
     :turned(icon) => "turns {icon}"
+    :split_group(group) => "splits the group {group}"
   }
 
   "nothing was saved, because the {version} packing {fault}. This is a bug"

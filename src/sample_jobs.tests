@@ -55,3 +55,12 @@ pub fn JobRecipe.job(self) -> Job {
   spec = SheetSpec { width: least + @spare.0, height: least + @spare.1, padding: @padding }
   Job { icons, spec, may_turn: @may_turn }
 }
+
+// There's a text for each icon, with a letter for each of its groups.
+pub fn with_groups(take job: Job, letters: [Str]) -> Job {
+  for i, text in letters {
+    job.icons[i].groups = text.char_list().map(letter => "{letter}")
+  }
+
+  job
+}

@@ -36,10 +36,37 @@ pub fn SheetPlan.new(spec: SheetSpec) -> SheetPlan {
   SheetPlan { space: FreeSpace.new(spec), spots: Map() }
 }
 
-// Returns false, and changes nothing, if there's no room.
-pub fn SheetPlan.add(edit self, pieces: [Piece], id: Size, strategy: Strategy) -> Bool {
-  if @spots.has(id) { return true }
-  piece = pieces[id]
+// Returns a new sheet with all of these pieces, by the first strategy that finds room for them.
+pub fn SheetPlan.holding(
+  spec: SheetSpec,
+  pieces: [Piece],
+  ids: [Size],
+  tries: [Strategy],
+) -> SheetPlan? {
+  var sheet = SheetPlan.new(spec)
+  for strategy in tries {
+    if sheet.add_all(pieces, ids, strategy) { return sheet }
+  }
+
+  none
+}
+
+// Adds those pieces that the sheet lacks. Returns false, and changes nothing, unless they all fit.
+pub fn SheetPlan.add_all(edit self, pieces: [Piece], ids: [Size], strategy: Strategy) -> Bool {
+  var missing = ids.filter(id => not @spots.has(id))
+  if missing is [id] { return @add(pieces[id], id, strategy) }  // This saves copying the sheet.
+
+  missing.sort_by_int(id => -strategy.order.measure(pieces[id].extent))
+  var trial = copy self
+  for id in missing {
+    if not trial.add(pieces[id], id, strategy) { return false }
+  }
+
+  self = trial
+  true
+}
+
+fn SheetPlan.add(edit self, piece: Piece, id: Size, strategy: Strategy) -> Bool {
   spot =
     @space.place(piece.extent, strategy.turns and piece.may_turn, strategy.fit) else return false
   @spots[id] = spot

@@ -1,37 +1,56 @@
 // Packs a job the old way and the new way, audits both, and chooses one.
 import ./atlas { Atlas }
 import ./audit
+import ./batches { NoRoom }
 import ./job { Job, Trimmed }
 import ./old_module { OldModule }
 import ./packer
-import ./promises { is_sound }
+import ./promises { is_sound, keeps_groups }
 
 pub type Version = shelves | free_rectangles
 
 // Only a bug can cause this.
 pub data FailedAudit { version: Version, fault: audit.Fault }
 
-// A count is none if that version couldn't place every icon.
-pub data Outcome { atlas: Atlas, version: Version, old_count: Size?, new_count: Size? }
+pub data Outcome {
+  atlas: Atlas,
+  version: Version,
+  old_count: Size?,  // A count of sheets is none if that version couldn't place every icon.
+  new_count: Size?,
+  split_group: Text? = none,  // A group that the old packing splits, which rules it out.
+}
 
 pub fn pack_both_ways(job: Job) -> Outcome {
-  claim if succeeds { is_sound(job, result.atlas) }
+  claim if succeeds {
+    is_sound(job, result.atlas) and keeps_groups(job, result.atlas)
+  }
+
+  // The result never has more sheets than an old packing that keeps the groups.
   claim if succeeds {
     any on_shelves(_, _) returned shelved {
-      if shelved is some(old_atlas) { result.atlas.sheets.size <= old_atlas.sheets.size }
+      if shelved is some(old_atlas) and keeps_groups(job, old_atlas) {
+        result.atlas.sheets.size <= old_atlas.sheets.size
+      }
     }
   }
 
   trimmed = job.icons.map(icon => icon.trimmed())
   shelved = on_shelves(job, trimmed)
-  new_atlas = in_free_rectangles(job, trimmed)
   old_count: Size? = shelved?.sheets.size
+  split_group = if shelved is some(drawn) { audit.find_split_group(job, drawn) } else { none }
+  fallback = if split_group is none { shelved } else { none }
+
+  new_atlas = in_free_rectangles(job, trimmed) catch NoRoom(problem) {
+    old_atlas = fallback else fail problem
+    return Outcome { atlas: old_atlas, version: :shelves, old_count, new_count: none }
+  }
+
   new_count: Size = new_atlas.sheets.size
-  if shelved is some(old_atlas) and old_atlas.sheets.size < new_count {
+  if fallback is some(old_atlas) and old_atlas.sheets.size < new_count {
     return Outcome { atlas: old_atlas, version: :shelves, old_count, new_count }
   }
 
-  Outcome { atlas: new_atlas, version: :free_rectangles, old_count, new_count }
+  Outcome { atlas: new_atlas, version: :free_rectangles, old_count, new_count, split_group }
 }
 
 // The old module gets every icon, as it always did. It returns none if one only fits when turned.
@@ -45,11 +64,15 @@ fn on_shelves(job: Job, trimmed: [Trimmed]) -> Atlas? {
 }
 
 fn in_free_rectangles(job: Job, trimmed: [Trimmed]) -> Atlas {
-  claim if succeeds { is_sound(job, result) }
+  claim if succeeds { is_sound(job, result) and keeps_groups(job, result) }
 
   drawn = Atlas.draw(job, trimmed, packer.pack(job, trimmed))
   if audit.find_fault(job, drawn) is some(fault) {
     fail FailedAudit { version: :free_rectangles, fault }
+  }
+
+  if audit.find_split_group(job, drawn) is some(group) {
+    fail FailedAudit { version: :free_rectangles, fault: :split_group(group) }
   }
 
   drawn

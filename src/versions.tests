@@ -1,5 +1,5 @@
 import ./geometry { Placement, Rect }
-import ./sample_jobs { JobRecipe, job_of }
+import ./sample_jobs { JobRecipe, job_of, with_groups }
 
 fn counts(job: Job) -> (Version, Size?, Size?, Size) {
   outcome = pack_both_ways(job)
@@ -17,6 +17,21 @@ test "the new packing is used if it needs fewer sheets, or as many" {
 
 test "the old packing is used if the new one needs more sheets" {
   expect counts(shelf_friendly_job()) == (:shelves, 1, 2, 1)
+}
+
+test "the old packing is used if only it can fit a group" {
+  job = with_groups(shelf_friendly_job(), ["a", "a", "a", "a", "a"])
+  expect counts(job) == (:shelves, 1, none, 1)
+}
+
+test "the old packing isn't used if it splits a group" {
+  job = job_of(4, 4, [(2, 4), (2, 4), (2, 4), (3, 4)])
+  expect pack_both_ways(with_groups(job, ["a", "", "", "a"])) fails :for_groups(["a"])
+
+  strips = job_of(6, 4, [(4, 4), (2, 4), (4, 4), (2, 4)])
+  grouped = with_groups(strips, ["", "a", "", "a"])
+  expect counts(grouped) == (:free_rectangles, 2, 3, 3)
+  expect pack_both_ways(grouped).split_group == "a"
 }
 
 test "there's no old packing if an icon only fits when turned" {

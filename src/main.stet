@@ -3,11 +3,13 @@
 // Packs the PNG icons in one folder onto sheets, and saves those and their coordinates in another.
 import cli
 import io
+import json
 import system
 import ./batches
 import ./geometry { Offset, SheetSpec, Side }
 import ./input
 import ./job { Job }
+import ./marks { Marks }
 import ./output
 import ./png
 import ./promises
@@ -27,6 +29,7 @@ claim never uses files except [read_job, output.save]
 data Options {
   icons: cli.File,
   out: cli.File,
+  marks: cli.File?,     // a JSON file that lists upright icons and groups
   width: Side = 2048,   // the widest that a sheet may be
   height: Side = 2048,  // the tallest that a sheet may be
   padding: Offset = 1,  // clear pixels on every side of a picture
@@ -51,11 +54,25 @@ fn read_job(options: Options) -> Job {
     fail bad_input("OUT can't be in ICONS, or the next run would pack the sheets")
   }
 
-  icons = input.read_icons(options.icons.path()) catch input.Error(e) {
+  var icons = input.read_icons(options.icons.path()) catch input.Error(e) {
     fail bad_input(match e {
       :no_icons => "there are no PNG files in {options.icons.text()}"
       :bad_picture(name, reason) => "can't read {name}: {reason}"
     })
+  }
+
+  if options.marks is some(file) {
+    if io.is_same_file(file.path(), "{options.out.path()}/{output.coordinates_name}") {
+      fail bad_input("the coordinates would be saved over {file.text()}")
+    }
+
+    Marks.parse(io.read(file.path())).apply(edit icons) catch e {
+      fail bad_input(match e {
+        io.Error(reason) => "{reason}"
+        json.Error(reason) => "{file.text()}: {reason}"
+        marks.UnknownIcon(unknown) => "{file.text()}: there's no icon named {unknown.name}"
+      })
+    }
   }
 
   spec = SheetSpec { width: options.width, height: options.height, padding: options.padding }

@@ -73,6 +73,50 @@ test "an icon that's too wide needs --rotate" with scenarios {
   })
 }
 
+test "marks keep an icon upright, along with its twin" with scenarios {
+  with_tool(() => {
+    write_file("marks.json", `{"upright": ["twin.png"]}`)
+    expect run_command("icons out --width 3 --rotate --marks marks.json")
+      == refusal(1, "twin.png is 3 by 1 when trimmed, and doesn't fit on a sheet with its padding")
+  })
+}
+
+test "marks keep a group together, whatever the old packing does" with scenarios {
+  with_tool(() => {
+    for i, width in [4, 2, 4, 2] {
+      write_file("strips/{i}.png", png.encode(block(width, 4, u8(i))))
+    }
+
+    command = "strips out --width 6 --height 4 --padding 0 --marks marks.json"
+
+    write_file("marks.json", `{"groups": {"thin": ["1.png", "3.png"]}}`)
+    expect run_command(command).stdout
+      == "Packed 4 icons as 4 pictures on 3 sheets.\n"
+        + "Used the new packing. The old one needs 2 sheets, and splits the group thin.\n"
+    expect saved_coordinates().icons[1].sheet == saved_coordinates().icons[3].sheet
+
+    write_file("marks.json", `{"groups": {"wide": ["0.png", "2.png"]}}`)
+    expect run_command(command) == refusal(1, "can't fit the group wide on one sheet")
+    write_file("marks.json", `{"groups": {"a": ["0.png", "1.png"], "b": ["1.png", "3.png"]}}`)
+    expect run_command(command)
+      == refusal(1, "can't fit the groups a, b on one sheet, and they have icons in common")
+  })
+}
+
+test "bad marks are refused" with scenarios {
+  with_tool(() => {
+    write_file("typo.json", `{"upright": ["bar"]}`)
+    write_file("out/coordinates.json", "\{}")
+    expect run_command("icons out --marks typo.json")
+      == refusal(2, "typo.json: there's no icon named bar")
+    expect run_command("icons out --marks none.json")
+      == refusal(2, `"none.json": no such file or folder`)
+    expect run_command("icons out --marks icons/notes.txt").exit_code == 2
+    expect run_command("icons out --marks out/coordinates.json")
+      == refusal(2, "the coordinates would be saved over out/coordinates.json")
+  })
+}
+
 test "bad input is refused" with scenarios {
   with_tool(() => {
     write_file("empty/notes.txt", "")

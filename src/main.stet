@@ -16,10 +16,14 @@ import ./promises
 import ./report
 import ./versions
 
-// Only an atlas that keeps the rules is saved, and there's no other way to write a file.
+// An atlas is only saved if it keeps the rules for the job that was read.
 claim before output.save(_, saved) {
-  any versions.pack_both_ways(job) returned outcome {
-    saved == outcome.atlas and promises.is_sound(job, saved) and promises.keeps_groups(job, saved)
+  any read_job(_) returned job {
+    promises.is_sound(job, saved)
+      and promises.keeps_groups(job, saved)
+      and any versions.pack_both_ways(given) returned outcome {
+        given == job and saved == outcome.atlas
+      }
   }
 }
 

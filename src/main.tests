@@ -1,8 +1,8 @@
 // These tests run the real main on a simulated machine.
 import json
 import server/scenarios {
-  CommandResult, check_all_or_nothing, check_concurrent, read_file, read_file_bytes, run_command,
-  set_disk_fault, write_file,
+  CommandResult, check_concurrent, read_file, read_file_bytes, run_command, set_disk_fault,
+  write_file,
 }
 import ./geometry { Rect }
 import ./old_module { OldModule }

@@ -52,7 +52,8 @@ test "a power cut leaves the old atlas or the new one" {
   after = Atlas { ..atlas_of(["e/f", "g"]), frames: [] }
   save("out", before)
 
-  Disk.power_loss_after = each(0..30)
+  changes = each(0..=30)
+  Disk.power_loss_after = changes
   is_saved = {
     save("out", after)
     true
@@ -60,6 +61,7 @@ test "a power cut leaves the old atlas or the new one" {
     false
   }
 
+  expect is_saved or changes < 30  // So every change has had its turn.
   Disk.restart(each(0..5))
   expect load("out") == after or (not is_saved and load("out") == before)
 }

@@ -14,3 +14,18 @@
 5. I never get more sheets than the old module would give me, unless its packing splits a group.
 6. The new packing stores identical pictures once, unless groups on different sheets need them.
 7. A run that fails or is cut off never leaves me coordinates that don't match the sheets.
+
+## Other rules
+- Icons are the files whose names end in .png, in any case, in the folder and below it. Hidden files and folders are skipped, and so are links to folders. A link to a file has to stay inside the folder.
+- A folder with no icons is refused, and so is an output folder that's inside it.
+- A PNG with 16 bits a channel is refused, since sheets have 8. Gamma and color profiles are neither applied nor copied, and only an animated PNG's still picture is read.
+- No side of an icon or a sheet may be over 1,000,000 pixels, which is libpng's limit.
+- A fully transparent icon is stored as one transparent pixel.
+- Pictures are identical if they match once they're trimmed. One that's a turned copy of another is stored separately.
+- An upright icon keeps its picture upright for every icon that shares it.
+- An icon may be in several groups, and then all of them share a sheet.
+- Marks that name a missing icon, have an unknown field or repeat a key are refused.
+- The old packing turns nothing, and stores every icon separately, even when it's the one that's used.
+- The new packing wins a tie. If only one version can place every icon and keep every group, that one is used.
+- The same icons and options give the same files.
+- In the output folder, only files named like sheet-0-b255b6e35159589a.png are ever removed.

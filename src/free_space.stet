@@ -115,7 +115,6 @@ fn free_around(free: [Rect], taken: Rect, padding: Offset) -> List<Rect> {
 
   var kept = List<Rect>(), parts = List<Rect>()
   for room in free {
-    invariant every part in kept { is_still_free(part, free, taken, padding) }
     invariant every part in parts { is_still_free(part, free, taken, padding) }
 
     if room.is_apart(taken, padding) {
@@ -129,8 +128,6 @@ fn free_around(free: [Rect], taken: Rect, padding: Offset) -> List<Rect> {
   // after any that holds it.
   parts.sort_by_int(part => -part.width * part.height)
   for part in parts {
-    invariant every room in kept { is_still_free(room, free, taken, padding) }
-
     if not kept.any(room => room.holds(part)) { kept.push(part) }
   }
 

@@ -10,6 +10,7 @@ pub type Fault =
   | wrong_icon_count
   | sheet_too_large
   | wrong_pixels(icon: Text)
+  | not_trimmed(icon: Text)
   | lost_padding(icon: Text)
   | turned(icon: Text)
   | split_group(group: Text)
@@ -63,6 +64,7 @@ fn find_icon_fault(job: Job, icon: Icon, frame: Frame, atlas: Atlas) -> Fault? {
   if not is_padded(frame.area, sheet, padding) { return :lost_padding(icon.name) }
   if atlas.frames.any(other => crowds(frame, other, padding)) { return :lost_padding(icon.name) }
   if not cuts_out_as(icon, frame, sheet) { return :wrong_pixels(icon.name) }
+  if not is_tight(frame, sheet) { return :not_trimmed(icon.name) }
   if frame.is_turned and (icon.is_upright or not job.may_turn) { return :turned(icon.name) }
   none
 }
@@ -118,4 +120,53 @@ fn cut_pixel(frame: Frame, sheet: Picture, x: Offset, y: Offset) -> Pixel {
   (across, down) = if frame.is_turned { (area.width - 1 - row, column) } else { (column, row) }
   if not (0 <= across < area.width and 0 <= down < area.height) { return clear }
   sheet.at(area.x + across, area.y + down)
+}
+
+fn is_tight(frame: Frame, sheet: Picture) -> Bool {
+  require frame.area.right() <= sheet.width, frame.area.bottom() <= sheet.height
+  claim result == promises.is_trimmed(frame, sheet)
+
+  kept = kept_part(frame)
+  if kept.right() > frame.width or kept.bottom() > frame.height { return false }
+
+  area = frame.area
+  if area.width == 1 and area.height == 1 { return true }
+  shows_in_row(sheet, area, area.y)
+    and shows_in_row(sheet, area, area.bottom() - 1)
+    and shows_in_column(sheet, area, area.x)
+    and shows_in_column(sheet, area, area.right() - 1)
+}
+
+// Returns the part of the whole icon that the frame says is stored.
+fn kept_part(frame: Frame) -> Rect {
+  area = frame.area
+  (width, height) = if frame.is_turned {
+    (area.height, area.width)
+  } else {
+    (area.width, area.height)
+  }
+
+  Rect { x: frame.left, y: frame.top, width, height }
+}
+
+fn shows_in_row(sheet: Picture, area: Rect, y: Int) -> Bool {
+  require area.right() <= sheet.width, 0 <= y < sheet.height
+  claim result == promises.shows_in_row(sheet, area, y)
+
+  for x in area.x..area.right() {
+    if sheet.at(x, y) != clear { return true }
+  }
+
+  false
+}
+
+fn shows_in_column(sheet: Picture, area: Rect, x: Int) -> Bool {
+  require area.bottom() <= sheet.height, 0 <= x < sheet.width
+  claim result == promises.shows_in_column(sheet, area, x)
+
+  for y in area.y..area.bottom() {
+    if sheet.at(x, y) != clear { return true }
+  }
+
+  false
 }

@@ -1,4 +1,5 @@
 // The audit is proved to match the promises, so these tests try both on atlases made by hand.
+import ./geometry { Extent }
 import ./sketches { sketch }
 
 fn example_job() -> Job {
@@ -48,6 +49,37 @@ test "wrong pixels and wrong coordinates are found" {
 
 test "a visible pixel that was trimmed away is found" {
   expect fault_after((job, _) => job.icons[0].picture = sketch("z../.ab")) == :wrong_pixels("bar")
+}
+
+// The whole icon is stored, as the only thing on its sheet.
+fn fault_if_untrimmed(text: Str) -> Fault? {
+  image = sketch(text)
+  Extent { width, height } = image.extent()
+  job = Job {
+    icons: [Icon { name: "icon", picture: image }],
+    spec: SheetSpec { width, height, padding: 0 },
+  }
+
+  area = Rect { x: 0, y: 0, width, height }
+  frame = Frame { ..dot_frame("icon", 0), width, height, area }
+  find_fault(job, Atlas { sheets: [image], frames: [frame] })
+}
+
+test "a transparent border that was left on any side is found" {
+  for text in ["../ab", "ab/..", ".a/.b", "a./b.", ".."] {
+    expect fault_if_untrimmed(text) == :not_trimmed("icon")
+  }
+
+  for text in [".a./b.c/.d.", "a./.b", "."] { expect fault_if_untrimmed(text) is none }
+}
+
+test "a stored picture that sticks out of its icon is found" {
+  expect fault_after((_, atlas) => atlas.frames[2].left = 1) == :not_trimmed("blank")
+  expect fault_after((_, atlas) => atlas.frames[2].top = 1) == :not_trimmed("blank")
+  expect fault_after((job, atlas) => {
+    job.icons[0].picture = sketch("../.a")
+    atlas.frames[0].width = 2
+  }) == :not_trimmed("bar")
 }
 
 test "lost padding is found, at an edge, under a stray pixel and beside a transparent picture" {

@@ -5,7 +5,7 @@ import ./geometry { Rect, SheetSpec }
 import ./job { Icon, Job }
 import ./picture { Picture }
 
-// Rules 1 to 3, which both versions have to keep.
+// Rules 1 to 3 and 8, which both versions have to keep.
 pub spec fn is_sound(job: Job, atlas: Atlas) -> Bool {
   atlas.frames.size == job.icons.size
     and (every sheet in atlas.sheets { is_small_enough(sheet, job.spec) })
@@ -32,6 +32,7 @@ pub spec fn is_small_enough(sheet: Picture, spec: SheetSpec) -> Bool {
 pub spec fn is_kept(job: Job, icon: Icon, frame: Frame, atlas: Atlas) -> Bool {
   frame.sheet < atlas.sheets.size
     and is_rebuilt(icon, frame, atlas.sheets[frame.sheet])
+    and is_trimmed(frame, atlas.sheets[frame.sheet])
     and has_clear_border(frame.area, atlas.sheets[frame.sheet], job.spec.padding)
     and (every other in atlas.frames { keeps_away(frame, other, job.spec.padding) })
     and (if frame.is_turned { job.may_turn and not icon.is_upright } else { true })
@@ -59,6 +60,36 @@ pub spec fn rebuilt_pixel(frame: Frame, sheet: Picture, x: Int, y: Int) -> Int {
   } else {
     0
   }
+}
+
+// What's stored lies inside the icon, and something shows on each of its four edges. A single pixel
+// may be transparent, since that's how a blank icon is stored.
+pub spec fn is_trimmed(frame: Frame, sheet: Picture) -> Bool {
+  Rect { x, y, width, height } = frame.area
+  frame.left + upright_width(frame) <= frame.width
+    and frame.top + upright_height(frame) <= frame.height
+    and ((width == 1 and height == 1)
+      or (shows_in_row(sheet, frame.area, y)
+        and shows_in_row(sheet, frame.area, y + height - 1)
+        and shows_in_column(sheet, frame.area, x)
+        and shows_in_column(sheet, frame.area, x + width - 1)))
+}
+
+pub spec fn shows_in_row(sheet: Picture, area: Rect, y: Int) -> Bool {
+  any x in area.x..area.x + area.width { pixel(sheet, x, y) > 0 }
+}
+
+pub spec fn shows_in_column(sheet: Picture, area: Rect, x: Int) -> Bool {
+  any y in area.y..area.y + area.height { pixel(sheet, x, y) > 0 }
+}
+
+// The size of the stored picture, once it's turned back.
+pub spec fn upright_width(frame: Frame) -> Int {
+  if frame.is_turned { frame.area.height } else { frame.area.width }
+}
+
+pub spec fn upright_height(frame: Frame) -> Int {
+  if frame.is_turned { frame.area.width } else { frame.area.height }
 }
 
 // The area and its padding are on the sheet, and nothing is drawn in the padding.

@@ -50,6 +50,7 @@ pub fn failed_audit(failure: FailedAudit) -> Text {
     :wrong_icon_count => "has the wrong number of icons"
     :sheet_too_large => "has a sheet that's too large"
     :wrong_pixels(icon) => "doesn't give back the pixels of {icon}"
+    :not_trimmed(icon) => "doesn't trim {icon}"
     :lost_padding(icon) => "doesn't keep the padding of {icon}"
     :turned(icon) => "turns {icon}"
     :split_group(group) => "splits the group {group}"

@@ -1,5 +1,6 @@
 import ./geometry { Placement, Rect }
 import ./sample_jobs { JobRecipe, job_of, with_groups }
+import ./sketches { sketch }
 
 fn counts(job: Job) -> (Version, Size?, Size?, Size) {
   outcome = pack_both_ways(job)
@@ -53,6 +54,13 @@ test "the old packing is audited, even if it wouldn't be used" {
 test "trimming that loses a pixel is caught" {
   OldModule.trim.answer_next(Rect { x: 0, y: 0, width: 1, height: 2 })
   expect pack_both_ways(job_of(8, 8, [(2, 2)])) fails FailedAudit { fault: :wrong_pixels("0"), .. }
+}
+
+test "trimming that leaves a border is caught" {
+  var job = job_of(8, 8, [(2, 1)])
+  job.icons[0].picture = sketch("a.")
+  OldModule.trim.answer_next(Rect { x: 0, y: 0, width: 2, height: 1 })
+  expect pack_both_ways(job) fails FailedAudit { fault: :not_trimmed("0"), .. }
 }
 
 test "a job whose icons fit is never refused" (recipe: JobRecipe) {

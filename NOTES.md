@@ -15,6 +15,7 @@
 6. The new packing stores identical pictures once, unless groups on different sheets need them.
 7. A run that fails or is cut off never leaves me coordinates that don't match the sheets.
 8. Every icon is stored without its transparent border.
+9. A sheet shows nothing but icons, and is cut down to what they use, so none is left unused.
 
 ## Other rules
 - Icons are the files whose names end in .png, in any case, in the folder and below it. Hidden files and folders are skipped, and so are links to folders. A link to a file has to stay inside the folder.

@@ -1,7 +1,7 @@
 // Cuts every icon back out of a finished atlas, and checks it against the job. Nothing about the
 // packers or the drawing is taken on trust.
 import ./atlas { Atlas, Frame }
-import ./geometry { Offset, Rect, SheetSpec }
+import ./geometry { Offset, Rect, Side }
 import ./job { Icon, Job }
 import ./picture { Picture, Pixel, clear }
 import ./promises
@@ -9,6 +9,8 @@ import ./promises
 pub type Fault =
   | wrong_icon_count
   | sheet_too_large
+  | unused_room(sheet: Size)
+  | stray_pixel(sheet: Size)
   | wrong_pixels(icon: Text)
   | not_trimmed(icon: Text)
   | lost_padding(icon: Text)
@@ -26,6 +28,14 @@ pub fn find_fault(job: Job, atlas: Atlas) -> Fault? {
 
   for i, icon in job.icons {
     if find_icon_fault(job, icon, atlas.frames[i], atlas) is some(fault) { return fault }
+  }
+
+  for number, sheet in atlas.sheets {
+    if not is_cut_down(sheet, number, atlas.frames, job.spec.padding) {
+      return :unused_room(number)
+    }
+
+    if not has_only_icons(sheet, number, atlas.frames) { return :stray_pixel(number) }
   }
 
   none
@@ -169,4 +179,46 @@ fn shows_in_column(sheet: Picture, area: Rect, x: Int) -> Bool {
   }
 
   false
+}
+
+fn is_cut_down(sheet: Picture, number: Size, frames: [Frame], padding: Offset) -> Bool {
+  claim result == promises.is_cut_down(sheet, number, frames, padding)
+
+  frames.any(frame => frame.sheet == number and frame.area.right() + padding == sheet.width)
+    and frames.any(frame => frame.sheet == number and frame.area.bottom() + padding == sheet.height)
+}
+
+fn has_only_icons(sheet: Picture, number: Size, frames: [Frame]) -> Bool {
+  claim result == promises.has_only_icons(sheet, number, frames)
+
+  areas = frames.filter(frame => frame.sheet == number).map(frame => frame.area)
+  for y in 0..sheet.height {
+    is_covered = covered_columns(areas, y, sheet.width)
+    for x in 0..sheet.width {
+      if sheet.at(x, y) != clear and not is_covered[x] { return false }
+    }
+  }
+
+  true
+}
+
+// Says which pixels of one row are in an area. Asking for each pixel would take far too long.
+fn covered_columns(areas: [Rect], y: Offset, width: Side) -> List<Bool> {
+  claim result.size == width
+  claim every x in 0..width {
+    result[x] == any area in areas { promises.covers(area, x, y) }
+  }
+
+  var is_covered = List.filled(width, false)
+  for i, area in areas {
+    invariant is_covered.size == width
+    invariant every x in 0..width {
+      is_covered[x] == any j in 0..i { promises.covers(areas[j], x, y) }
+    }
+
+    if not (area.y <= y < area.bottom()) { continue }
+    for x in area.x..min(area.right(), width) { is_covered[x] = true }
+  }
+
+  is_covered
 }

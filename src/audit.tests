@@ -1,5 +1,5 @@
 // The audit is proved to match the promises, so these tests try both on atlases made by hand.
-import ./geometry { Extent }
+import ./geometry { Extent, SheetSpec }
 import ./sketches { sketch }
 
 fn example_job() -> Job {
@@ -88,6 +88,30 @@ test "lost padding is found, at an edge, under a stray pixel and beside a transp
   expect fault_after((_, atlas) => atlas.sheets[0] = stray) == :lost_padding("dot")
   expect fault_after((_, atlas) => atlas.frames[2].area.x = 4) == :lost_padding("dot")
   expect fault_after((job, _) => job.spec.height = 3) == :sheet_too_large
+}
+
+test "a sheet that no icon uses is found, and so is a spare row or column" {
+  expect fault_after((_, atlas) => atlas.sheets.push(sketch("."))) == :unused_room(1)
+  for text in ["......../.a.c..../.b....../........", "......./.a.c.../.b...../......./......."] {
+    expect fault_after((job, atlas) => {
+      job.spec = SheetSpec { width: 9, height: 9, padding: 1 }
+      atlas.sheets[0] = sketch(text)
+    }) == :unused_room(0)
+  }
+}
+
+test "a stray pixel is found wherever it is" {
+  (x, y) = (each(0..7), each(0..4))
+  fault = fault_after((_, atlas) => atlas.sheets[0].paste(sketch("z"), x, y))
+  if x >= 3 and y == 3 { expect fault == :stray_pixel(0) } else { expect fault is not none }
+}
+
+test "an icon on another sheet doesn't excuse a stray pixel" {
+  expect fault_after((job, atlas) => {
+    job.spec.padding = 0
+    atlas.sheets = [sketch("..../.a.c/.b.."), sketch("....../.z....")]
+    atlas.frames[2].sheet = 1
+  }) == :stray_pixel(1)
 }
 
 test "a turn that isn't allowed is found" {

@@ -5,11 +5,15 @@ import ./geometry { Rect, SheetSpec }
 import ./job { Icon, Job }
 import ./picture { Picture }
 
-// Rules 1 to 3 and 8, which both versions have to keep.
+// Rules 1 to 3, 8 and 9, which both versions have to keep.
 pub spec fn is_sound(job: Job, atlas: Atlas) -> Bool {
   atlas.frames.size == job.icons.size
     and (every sheet in atlas.sheets { is_small_enough(sheet, job.spec) })
     and (every i in 0..job.icons.size { is_kept(job, job.icons[i], atlas.frames[i], atlas) })
+    and (every number in 0..atlas.sheets.size {
+      is_cut_down(atlas.sheets[number], number, atlas.frames, job.spec.padding)
+        and has_only_icons(atlas.sheets[number], number, atlas.frames)
+    })
 }
 
 // Rule 4, which the old module may break.
@@ -27,6 +31,29 @@ pub spec fn is_all_on(sheet: Int, group: Text, job: Job, atlas: Atlas) -> Bool {
 
 pub spec fn is_small_enough(sheet: Picture, spec: SheetSpec) -> Bool {
   sheet.width <= spec.width and sheet.height <= spec.height
+}
+
+// The sheet ends where an icon's padding does, on the right and below. So some icon uses it.
+pub spec fn is_cut_down(sheet: Picture, number: Int, frames: [Frame], padding: Int) -> Bool {
+  (any frame in frames {
+    frame.sheet == number and frame.area.x + frame.area.width + padding == sheet.width
+  })
+    and (any frame in frames {
+      frame.sheet == number and frame.area.y + frame.area.height + padding == sheet.height
+    })
+}
+
+// Everything that shows on the sheet is part of an icon.
+pub spec fn has_only_icons(sheet: Picture, number: Int, frames: [Frame]) -> Bool {
+  every y in 0..sheet.height {
+    every x in 0..sheet.width {
+      pixel(sheet, x, y) == 0 or is_in_an_icon(number, x, y, frames)
+    }
+  }
+}
+
+pub spec fn is_in_an_icon(number: Int, x: Int, y: Int, frames: [Frame]) -> Bool {
+  any frame in frames { frame.sheet == number and covers(frame.area, x, y) }
 }
 
 pub spec fn is_kept(job: Job, icon: Icon, frame: Frame, atlas: Atlas) -> Bool {

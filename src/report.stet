@@ -49,6 +49,8 @@ pub fn failed_audit(failure: FailedAudit) -> Text {
   fault: Text = match failure.fault {
     :wrong_icon_count => "has the wrong number of icons"
     :sheet_too_large => "has a sheet that's too large"
+    :unused_room(sheet) => "doesn't cut sheet {sheet} down to what's in use"
+    :stray_pixel(sheet) => "has a pixel on sheet {sheet} that's in no icon"
     :wrong_pixels(icon) => "doesn't give back the pixels of {icon}"
     :not_trimmed(icon) => "doesn't trim {icon}"
     :lost_padding(icon) => "doesn't keep the padding of {icon}"

@@ -18,6 +18,15 @@ pub data Frame {
 
 Frame is Json { is_turned as "turned" }
 
+// Returns the part of the whole icon that's stored.
+pub fn Frame.kept_part(self) -> Rect {
+  if @is_turned {
+    Rect { x: @left, y: @top, width: @area.height, height: @area.width }
+  } else {
+    Rect { x: @left, y: @top, width: @area.width, height: @area.height }
+  }
+}
+
 // The frames are in the order of the job's icons.
 pub data Atlas { sheets: List<Picture>, frames: List<Frame> }
 

@@ -16,8 +16,9 @@ pub type Fault =
   | lost_padding(icon: Text)
   | turned(icon: Text)
   | split_group(group: Text)
+  | stored_again(icon: Text)
 
-// Returns the first thing that's wrong with the atlas, apart from its groups.
+// Returns the first thing that's wrong with the atlas, apart from its groups and copies.
 pub fn find_fault(job: Job, atlas: Atlas) -> Fault? {
   claim (result is none) == promises.is_sound(job, atlas)
 
@@ -136,7 +137,7 @@ fn is_tight(frame: Frame, sheet: Picture) -> Bool {
   require frame.area.right() <= sheet.width, frame.area.bottom() <= sheet.height
   claim result == promises.is_trimmed(frame, sheet)
 
-  kept = kept_part(frame)
+  kept = frame.kept_part()
   if kept.right() > frame.width or kept.bottom() > frame.height { return false }
 
   area = frame.area
@@ -145,18 +146,6 @@ fn is_tight(frame: Frame, sheet: Picture) -> Bool {
     and shows_in_row(sheet, area, area.bottom() - 1)
     and shows_in_column(sheet, area, area.x)
     and shows_in_column(sheet, area, area.right() - 1)
-}
-
-// Returns the part of the whole icon that the frame says is stored.
-fn kept_part(frame: Frame) -> Rect {
-  area = frame.area
-  (width, height) = if frame.is_turned {
-    (area.height, area.width)
-  } else {
-    (area.width, area.height)
-  }
-
-  Rect { x: frame.left, y: frame.top, width, height }
 }
 
 fn shows_in_row(sheet: Picture, area: Rect, y: Int) -> Bool {

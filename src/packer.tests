@@ -1,5 +1,6 @@
 import ./atlas { Atlas }
 import ./audit
+import ./copies
 import ./geometry { Extent }
 import ./job { Icon }
 import ./sample_jobs { JobRecipe, job_of, with_groups }
@@ -9,6 +10,7 @@ fn packed(job: Job) -> Atlas {
   trimmed = job.icons.map(icon => icon.trimmed())
   atlas = Atlas.draw(job, trimmed, pack(job, trimmed))
   expect audit.find_fault(job, atlas) is none and audit.find_split_group(job, atlas) is none
+  expect copies.find_spare(job, atlas) is none
   atlas
 }
 

@@ -1,5 +1,6 @@
 // A grid of pixels.
 import ./geometry { Extent, Offset, Rect, Side }
+import ./promises { pixel }
 
 // 0xRRGGBBAA. There's only one fully transparent pixel, so trimming one away loses nothing.
 pub type Pixel = u32 where it == 0 or it % 256 != 0
@@ -36,6 +37,10 @@ pub fn Picture.at(self, x: Int, y: Int) -> Pixel {
 
 pub fn Picture.cropped(self, area: Rect) -> Picture {
   require area.x + area.width <= @width, area.y + area.height <= @height
+  claim result.width == area.width and result.height == area.height
+  claim every y in 0..area.height {
+    every x in 0..area.width { pixel(result, x, y) == pixel(self, area.x + x, area.y + y) }
+  }
 
   Picture.drawn_by(area.width, area.height, (x, y) => @at(area.x + x, area.y + y))
 }

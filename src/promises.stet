@@ -23,6 +23,56 @@ pub spec fn keeps_groups(job: Job, atlas: Atlas) -> Bool {
   }
 }
 
+// Rule 6, which the old module breaks. Icons with the same picture share one area. If they're on
+// different sheets, then a group needs the picture on each.
+pub spec fn stores_once(job: Job, atlas: Atlas) -> Bool {
+  atlas.frames.size == job.icons.size
+    and every i in 0..job.icons.size { is_no_spare_copy(i, job, atlas) }
+}
+
+pub spec fn is_no_spare_copy(i: Int, job: Job, atlas: Atlas) -> Bool {
+  every j in 0..job.icons.size {
+    if are_twins(i, j, job, atlas) {
+      if atlas.frames[i].sheet == atlas.frames[j].sheet {
+        atlas.frames[i].area == atlas.frames[j].area
+      } else {
+        is_needed_by_a_group(i, job, atlas)
+      }
+    }
+  }
+}
+
+pub spec fn is_needed_by_a_group(i: Int, job: Job, atlas: Atlas) -> Bool {
+  any j in 0..job.icons.size {
+    are_twins(i, j, job, atlas)
+      and atlas.frames[j].sheet == atlas.frames[i].sheet
+      and job.icons[j].groups.size > 0
+  }
+}
+
+// Whether the icons at two positions match once they're trimmed.
+pub spec fn are_twins(i: Int, j: Int, job: Job, atlas: Atlas) -> Bool {
+  0 <= i < job.icons.size
+    and 0 <= j < job.icons.size
+    and atlas.frames.size == job.icons.size
+    and match_when_trimmed(
+      job.icons[i].picture,
+      atlas.frames[i],
+      job.icons[j].picture,
+      atlas.frames[j],
+    )
+}
+
+pub spec fn match_when_trimmed(one: Picture, a: Frame, other: Picture, b: Frame) -> Bool {
+  upright_width(a) == upright_width(b)
+    and upright_height(a) == upright_height(b)
+    and every y in 0..upright_height(a) {
+      every x in 0..upright_width(a) {
+        pixel(one, a.left + x, a.top + y) == pixel(other, b.left + x, b.top + y)
+      }
+    }
+}
+
 pub spec fn is_all_on(sheet: Int, group: Text, job: Job, atlas: Atlas) -> Bool {
   every i in 0..job.icons.size {
     if job.icons[i].groups.has(group) { i < atlas.frames.size and atlas.frames[i].sheet == sheet }

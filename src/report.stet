@@ -56,6 +56,7 @@ pub fn failed_audit(failure: FailedAudit) -> Text {
     :lost_padding(icon) => "doesn't keep the padding of {icon}"
     :turned(icon) => "turns {icon}"
     :split_group(group) => "splits the group {group}"
+    :stored_again(icon) => "stores the picture of {icon} more than once"
   }
 
   "nothing was saved, because the {version} packing {fault}. This is a bug"

@@ -2,10 +2,11 @@
 import ./atlas { Atlas }
 import ./audit
 import ./batches { NoRoom }
+import ./copies
 import ./job { Job, Trimmed }
 import ./old_module { OldModule }
 import ./packer
-import ./promises { is_sound, keeps_groups }
+import ./promises { is_sound, keeps_groups, stores_once }
 
 pub type Version = shelves | free_rectangles
 
@@ -24,6 +25,8 @@ pub fn pack_both_ways(job: Job) -> Outcome {
   claim if succeeds {
     is_sound(job, result.atlas) and keeps_groups(job, result.atlas)
   }
+
+  claim if succeeds and result.version == :free_rectangles { stores_once(job, result.atlas) }
 
   // The result never has more sheets than an old packing that keeps the groups.
   claim if succeeds {
@@ -63,16 +66,23 @@ fn on_shelves(job: Job, trimmed: [Trimmed]) -> Atlas? {
   drawn
 }
 
-fn in_free_rectangles(job: Job, trimmed: [Trimmed]) -> Atlas {
-  claim if succeeds { is_sound(job, result) and keeps_groups(job, result) }
+fn in_free_rectangles(job: Job, take trimmed: List<Trimmed>) -> Atlas {
+  claim if succeeds {
+    is_sound(job, result) and keeps_groups(job, result) and stores_once(job, result)
+  }
 
   drawn = Atlas.draw(job, trimmed, packer.pack(job, trimmed))
+  _ = take trimmed  // The search for copies needs as much memory again.
   if audit.find_fault(job, drawn) is some(fault) {
     fail FailedAudit { version: :free_rectangles, fault }
   }
 
   if audit.find_split_group(job, drawn) is some(group) {
     fail FailedAudit { version: :free_rectangles, fault: :split_group(group) }
+  }
+
+  if copies.find_spare(job, drawn) is some(icon) {
+    fail FailedAudit { version: :free_rectangles, fault: :stored_again(icon) }
   }
 
   drawn

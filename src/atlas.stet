@@ -3,6 +3,7 @@ import json { Json }
 import ./geometry { Extent, Offset, Placement, Rect, Side }
 import ./job { Job, Trimmed }
 import ./picture { Picture }
+import ./promises
 
 // All that's needed to rebuild one icon.
 pub data Frame {
@@ -33,6 +34,7 @@ pub data Atlas { sheets: List<Picture>, frames: List<Frame> }
 // Draws each icon at its placement. A sheet is no larger than its pictures and their padding need.
 pub fn Atlas.draw(job: Job, trimmed: [Trimmed], placements: [Placement]) -> Atlas {
   require trimmed.size == job.icons.size, placements.size == job.icons.size
+  claim promises.follows(result, placements)
 
   var frames = List<Frame>()
   for i, icon in job.icons {

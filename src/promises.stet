@@ -1,7 +1,7 @@
 // The rules in NOTES.md, as terms for claims. They follow README.md's words, and share no logic
 // with the code that draws sheets or with the audit that checks them.
 import ./atlas { Atlas, Frame }
-import ./geometry { Rect, SheetSpec }
+import ./geometry { Placement, Rect, SheetSpec }
 import ./job { Icon, Job }
 import ./picture { Picture }
 
@@ -20,6 +20,30 @@ pub spec fn is_sound(job: Job, atlas: Atlas) -> Bool {
 pub spec fn keeps_groups(job: Job, atlas: Atlas) -> Bool {
   atlas.frames.size == job.icons.size and every i in 0..job.icons.size {
     every group in job.icons[i].groups { is_all_on(atlas.frames[i].sheet, group, job, atlas) }
+  }
+}
+
+// Rule 5 is about the old module's own placements, before anything is drawn from them.
+pub spec fn places_groups_together(job: Job, placements: [Placement]) -> Bool {
+  placements.size == job.icons.size and every i in 0..job.icons.size {
+    every j in 0..job.icons.size {
+      every group in job.icons[i].groups {
+        if job.icons[j].groups.has(group) { placements[i].sheet == placements[j].sheet }
+      }
+    }
+  }
+}
+
+pub spec fn uses_at_least(placements: [Placement], sheet_count: Int) -> Bool {
+  sheet_count == 0 or any at in placements { at.sheet + 1 >= sheet_count }
+}
+
+pub spec fn follows(atlas: Atlas, placements: [Placement]) -> Bool {
+  atlas.frames.size == placements.size and every i, frame in atlas.frames {
+    frame.sheet == placements[i].sheet
+      and frame.area.x == placements[i].x
+      and frame.area.y == placements[i].y
+      and frame.is_turned == placements[i].is_turned
   }
 }
 

@@ -3,10 +3,14 @@ import ./atlas { Atlas }
 import ./audit
 import ./batches { NoRoom }
 import ./copies
+import ./geometry { Extent }
 import ./job { Job, Trimmed }
 import ./old_module { OldModule }
 import ./packer
-import ./promises { is_sound, keeps_groups, stores_once }
+import ./picture { Picture }
+import ./promises {
+  follows, is_sound, keeps_groups, places_groups_together, stores_once, uses_at_least,
+}
 
 pub type Version = shelves | free_rectangles
 
@@ -28,14 +32,35 @@ pub fn pack_both_ways(job: Job) -> Outcome {
 
   claim if succeeds and result.version == :free_rectangles { stores_once(job, result.atlas) }
 
-  // The result never has more sheets than an old packing that keeps the groups.
-  claim if succeeds {
-    any on_shelves(_, _) returned shelved {
-      if shelved is some(old_atlas) and keeps_groups(job, old_atlas) {
-        result.atlas.sheets.size <= old_atlas.sheets.size
-      }
+  // The old module packs this very job, once: every icon, as it trims it, on the same sheets.
+  claim OldModule.shelve.calls.size == 1
+  claim before OldModule.shelve(extents, spec) {
+    spec == job.spec
+      and extents.size == job.icons.size
+      and every i in 0..extents.size { was_trimmed_to(job.icons[i].picture, extents[i]) }
+  }
+
+  // If its placements keep the groups, the job isn't refused for lack of room, and never gets more
+  // sheets than they use.
+  claim every OldModule.shelve(_, _) returned shelved {
+    if shelved is some(placements) and places_groups_together(job, placements) {
+      fails FailedAudit or (succeeds and uses_at_least(placements, result.atlas.sheets.size))
     }
   }
+
+  // The old packing is used as the old module placed it, and only if the new one finds no room or
+  // needs more sheets.
+  claim if succeeds and result.version == :shelves {
+    any OldModule.shelve(_, _) returned some(placements) { follows(result.atlas, placements) }
+  }
+
+  claim if succeeds and result.version == :shelves {
+    packer.pack failed _ or any packer.pack(_, _) returned placements {
+      uses_at_least(placements, result.atlas.sheets.size + 1)
+    }
+  }
+
+  claim before packer.pack(given, _) { given == job }
 
   trimmed = job.icons.map(icon => icon.trimmed())
   shelved = on_shelves(job, trimmed)
@@ -56,9 +81,29 @@ pub fn pack_both_ways(job: Job) -> Outcome {
   Outcome { atlas: new_atlas, version: :free_rectangles, old_count, new_count, split_group }
 }
 
+spec fn was_trimmed_to(image: Picture, extent: Extent) -> Bool {
+  any OldModule.trim(pixels, width, height) returned kept {
+    pixels == image.pixels
+      and width == image.width
+      and height == image.height
+      and kept.width == extent.width
+      and kept.height == extent.height
+  }
+}
+
 // The old module gets every icon, as it always did. It returns none if one only fits when turned.
 fn on_shelves(job: Job, trimmed: [Trimmed]) -> Atlas? {
   claim if succeeds and result is some(drawn) { is_sound(job, drawn) }
+  claim if succeeds {
+    every OldModule.shelve(_, _) returned shelved {
+      if shelved is some(placements) {
+        result is some(drawn)
+          and follows(drawn, placements)
+          and uses_at_least(placements, drawn.sheets.size)
+          and (if places_groups_together(job, placements) { keeps_groups(job, drawn) })
+      }
+    }
+  }
 
   placements = try OldModule.shelve(trimmed.map(part => part.picture.extent()), job.spec)
   drawn = Atlas.draw(job, trimmed, placements)
@@ -69,6 +114,10 @@ fn on_shelves(job: Job, trimmed: [Trimmed]) -> Atlas? {
 fn in_free_rectangles(job: Job, take trimmed: List<Trimmed>) -> Atlas {
   claim if succeeds {
     is_sound(job, result) and keeps_groups(job, result) and stores_once(job, result)
+  }
+
+  claim if succeeds {
+    any packer.pack(_, _) returned placements { uses_at_least(placements, result.sheets.size) }
   }
 
   drawn = Atlas.draw(job, trimmed, packer.pack(job, trimmed))

@@ -14,20 +14,64 @@ pub fn Marks.parse(file: [u8]) -> Marks { json.decode_strict<Marks>(file) }
 
 // A name that no icon has is refused for the same reason.
 pub fn Marks.apply(self, edit icons: [Icon]) {
+  claim succeeds == @name_only(old icons)
   claim if succeeds {
-    every icon in icons { icon.is_upright == @upright.has(icon.name) }
+    every icon in icons { @are_on(icon) }
   }
 
+  claim have_same_pictures(icons, old icons)
+
   names = Set.of(icons.map(icon => copy icon.name))
-  for name in @upright + @groups.values().flat_map(members => copy members) {
-    if not names.has(name) { fail UnknownIcon { name } }
-  }
+  refuse_unknown(@upright, names)
+  for _, members in @groups { refuse_unknown(members, names) }
 
   for edit icon in icons {
     icon.is_upright = @upright.has(icon.name)
-    icon.groups = []
-    for group, members in @groups {
-      if members.has(icon.name) { icon.groups.push(group) }
-    }
+    icon.groups = @groups_of(icon.name)
   }
+}
+
+fn refuse_unknown(marked: [Text], names: Set<Text>) {
+  claim succeeds == every name in marked { names.has(name) }
+
+  for name in marked {
+    if not names.has(name) { fail UnknownIcon { name } }
+  }
+}
+
+fn Marks.groups_of(self, name: Text) -> List<Text> {
+  claim every group: Text { result.has(group) == @puts_in(group, name) }
+
+  var groups = List<Text>()
+  for group, members in @groups {
+    if members.has(name) { groups.push(group) }
+  }
+
+  groups
+}
+
+// The icon has all the marks that name it, and no others.
+pub spec fn Marks.are_on(self, icon: Icon) -> Bool {
+  icon.is_upright == @upright.has(icon.name)
+    and every group: Text { icon.groups.has(group) == @puts_in(group, icon.name) }
+}
+
+pub spec fn Marks.puts_in(self, group: Text, name: Text) -> Bool {
+  @groups.get(group) is some(members) and members.has(name)
+}
+
+pub spec fn Marks.name_only(self, icons: [Icon]) -> Bool {
+  (every name in @upright {
+    any icon in icons { icon.name == name }
+  })
+    and every _, members in @groups {
+      every name in members {
+        any icon in icons { icon.name == name }
+      }
+    }
+}
+
+pub spec fn have_same_pictures(a: [Icon], b: [Icon]) -> Bool {
+  a.size == b.size
+    and every i in 0..a.size { a[i].name == b[i].name and a[i].picture == b[i].picture }
 }

@@ -5,6 +5,7 @@ import cli
 import io
 import json
 import system
+import ./atlas { Atlas }
 import ./batches
 import ./geometry { Offset, SheetSpec, Side }
 import ./input
@@ -16,15 +17,27 @@ import ./promises
 import ./report
 import ./versions
 
-// An atlas is only saved if it keeps the rules for the job that was read.
-claim before output.save(_, saved) {
-  any read_job(_) returned job {
-    promises.is_sound(job, saved)
-      and promises.keeps_groups(job, saved)
-      and any versions.pack_both_ways(given) returned outcome {
-        given == job and saved == outcome.atlas
-      }
+// An atlas is only saved if it keeps the rules for the job that the command line asks for.
+claim before output.save(folder, saved) {
+  any cli.read<Options>(_, _, _, _, _) returned options {
+    folder == options.out.path()
+      and any read_job(asked) returned job { asked == options and is_packing_of(job, saved) }
   }
+}
+
+spec fn is_packing_of(job: Job, saved: Atlas) -> Bool {
+  promises.is_sound(job, saved)
+    and promises.keeps_groups(job, saved)
+    and any versions.pack_both_ways(given) returned outcome {
+      given == job
+        and saved == outcome.atlas
+        and (outcome.version == :shelves or promises.stores_once(job, saved))
+    }
+}
+
+// Whatever happens to the job on the way, the coordinates don't go against the file of marks.
+claim before output.save(_, saved) {
+  every Marks.parse(_) returned marked { marked.are_kept_by(saved.frames) }
 }
 
 claim never uses files except [read_job, output.save]
@@ -54,6 +67,31 @@ data Failure { trouble: Trouble, message: Text }
 fn bad_input(take message: Text) -> Failure { Failure { trouble: :bad_input, message } }
 
 fn read_job(options: Options) -> Job {
+  claim if succeeds {
+    result.spec
+        == SheetSpec { width: options.width, height: options.height, padding: options.padding }
+      and result.may_turn == options.rotate
+  }
+
+  claim if succeeds {
+    any input.read_icons(folder) returned icons {
+      folder == options.icons.path() and marks.have_same_pictures(result.icons, icons)
+    }
+  }
+
+  // A file of marks is read if one is named, and all that it says is in the job.
+  claim if succeeds and options.marks is some(file) {
+    any io.read(path, _) returned contents {
+      path == file.path() and Marks.parse(contents) returned _
+    }
+  }
+
+  claim if succeeds {
+    every Marks.parse(_) returned marked {
+      marked.name_only(result.icons) and every icon in result.icons { marked.are_on(icon) }
+    }
+  }
+
   if io.is_within(options.out.path(), options.icons.path()) {
     fail bad_input("OUT can't be in ICONS, or the next run would pack the sheets")
   }
@@ -84,6 +122,12 @@ fn read_job(options: Options) -> Job {
 }
 
 fn run(options: Options) {
+  claim succeeds == output.save returned _
+  claim output.save.calls.size <= 1
+
+  // A job that was packed is never given up without trying to save it.
+  claim after versions.pack_both_ways(_) returned _ { output.save called }
+
   job = read_job(options) catch io.Error(e) { fail bad_input("{e}") }
   outcome = versions.pack_both_ways(job) catch e {
     fail match e {

@@ -1,5 +1,6 @@
 // The file that says which icons are upright, and which have to share a sheet.
 import json { Json }
+import ./atlas { Frame }
 import ./job { Icon }
 
 // Both hold the names of icons. `groups` is keyed by a group's name.
@@ -54,6 +55,18 @@ fn Marks.groups_of(self, name: Text) -> List<Text> {
 pub spec fn Marks.are_on(self, icon: Icon) -> Bool {
   icon.is_upright == @upright.has(icon.name)
     and every group: Text { icon.groups.has(group) == @puts_in(group, icon.name) }
+}
+
+// No icon that's named as upright is turned, and no two that a group names are on different sheets.
+pub spec fn Marks.are_kept_by(self, frames: [Frame]) -> Bool {
+  (every frame in frames { not (frame.is_turned and @upright.has(frame.name)) })
+    and every _, members in @groups {
+      every a in frames {
+        every b in frames {
+          if members.has(a.name) and members.has(b.name) { a.sheet == b.sheet }
+        }
+      }
+    }
 }
 
 pub spec fn Marks.puts_in(self, group: Text, name: Text) -> Bool {

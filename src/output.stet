@@ -6,6 +6,7 @@ import io
 import json { Json }
 import xxh
 import ./atlas { Atlas, Frame }
+import ./picture { Picture }
 import ./png
 
 pub const coordinates_name = "coordinates.json"
@@ -16,10 +17,30 @@ pub data Coordinates { sheets: List<SheetFile>, icons: List<Frame> }
 Coordinates is Json
 
 pub fn save(folder: Path, atlas: Atlas) {
-  // Nothing is removed until the new coordinates are safe.
-  claim before io.remove(_, _) { save_coordinates returned _ }
+  claim never uses files except [files.read, io.make_folders, io.lock, save_file, remove_file]
+  claim if succeeds { save_coordinates returned _ }
 
-  files = atlas.sheets.map(sheet => png.encode(sheet))
+  // The coordinates are the atlas's, and each sheet is safe under its name before they're saved.
+  claim before save_coordinates(into, coordinates) {
+    into == folder
+      and coordinates.icons == atlas.frames
+      and coordinates.sheets.size == atlas.sheets.size
+      and every i, listed in coordinates.sheets { was_saved(folder, listed, atlas.sheets[i]) }
+  }
+
+  // No name is saved twice, and the coordinates come last.
+  claim before save_file(into, name, _) { into == folder and not save_file(name: name) called }
+  claim before save_file(_, _, _) { not save_coordinates returned _ }
+
+  // Nothing is removed until the new coordinates are safe, and then only sheets that they don't
+  // name.
+  claim before remove_file(from, name) {
+    from == folder and is_sheet_name(name) and any save_coordinates(_, coordinates) returned _ {
+      name != coordinates_name and every listed in coordinates.sheets { listed.file != name }
+    }
+  }
+
+  files = encode_all(atlas.sheets)
   io.make_folders(folder)
 
   // Without the lock, another run could remove these sheets before the coordinates name them.
@@ -27,24 +48,105 @@ pub fn save(folder: Path, atlas: Atlas) {
 
   var sheets = List<SheetFile>()
   for i, sheet in atlas.sheets {
+    invariant sheets.size == i
+    invariant every j, listed in sheets { was_saved(folder, listed, atlas.sheets[j]) }
+    invariant save_file never failed
+    invariant every save_file(_, saved, _) returned _ {
+      any j in 0..i { saved == sheet_name(j, files[j]) }
+    }
+
+    prove every j in 0..i { sheet_name(j, files[j]) != sheet_name(i, files[i]) } by {
+      names_differ(j, files[j], i, files[i])
+    }
+
     name = sheet_name(i, files[i])
-    io.save("{folder}/{name}", files[i])
+    save_file(folder, name, files[i])
     sheets.push(SheetFile { file: name, width: sheet.width, height: sheet.height })
   }
 
+  prove not save_file(name: coordinates_name) called
   save_coordinates(folder, Coordinates { sheets, icons: atlas.frames })
   for name in io.list_names(folder) {
     is_current = sheets.any(sheet => sheet.file == name)
-    if is_sheet_name(name) and not is_current { io.remove("{folder}/{name}") }
+    if is_sheet_name(name) and not is_current { remove_file(folder, name) }
   }
 }
 
-fn save_coordinates(folder: Path, coordinates: Coordinates) {
-  io.save("{folder}/{coordinates_name}", json.pretty(json.encode(coordinates)) + "\n")
+fn encode_all(sheets: [Picture]) -> List<List<u8>> {
+  claim if succeeds {
+    result.size == sheets.size and every i, file in result { reads_as(file, sheets[i]) }
+  }
+
+  var files = List<List<u8>>()
+  for i, sheet in sheets {
+    invariant files.size == i and every j, file in files { reads_as(file, sheets[j]) }
+
+    files.push(png.encode(sheet))
+  }
+
+  files
 }
 
+spec fn reads_as(contents: [u8], sheet: Picture) -> Bool {
+  any png.decode(file) returned image { file == contents and image == sheet }
+}
+
+// The file that's listed was saved, with bytes that libpng reads as this sheet.
+spec fn was_saved(folder: Path, listed: SheetFile, sheet: Picture) -> Bool {
+  listed.width == sheet.width
+    and listed.height == sheet.height
+    and any save_file(into, name, contents) returned _ {
+      into == folder and name == listed.file and reads_as(contents, sheet)
+    }
+}
+
+fn save_coordinates(folder: Path, coordinates: Coordinates) {
+  claim if succeeds { save_file returned _ }
+  claim before save_file(_, _, _) { not save_file called }
+  claim before save_file(into, name, contents) {
+    into == folder
+      and name == coordinates_name
+      and contents.size > 0
+      and json.means(contents[..contents.size - 1], coordinates)
+      and contents.last() == '\n'
+  }
+
+  save_file(folder, coordinates_name, json.pretty(json.encode(coordinates)) + "\n")
+}
+
+// Claims can compare names more easily than paths, so every change goes through these two.
+fn save_file(folder: Path, name: Str, contents: [u8]) {
+  claim if succeeds { io.save returned _ }
+  claim before io.save(path, saved, durable) {
+    path == path_of(folder, name) and saved == contents and durable
+  }
+
+  io.save(path_of(folder, name), contents)
+}
+
+fn remove_file(folder: Path, name: Str) {
+  claim before io.remove(path, _) { path == path_of(folder, name) }
+
+  io.remove(path_of(folder, name))
+}
+
+fn path_of(folder: Path, name: Str) -> Path { "{folder}/{name}" }
+
 fn sheet_name(number: Size, file: [u8]) -> Text {
+  claim result != coordinates_name
+
   "sheet-{number}-{xxh.xxh64(file, 0).hex(16)}.png"
+}
+
+proof fn names_differ(a: Size, a_file: [u8], b: Size, b_file: [u8]) {
+  require a != b
+  claim sheet_name(a, a_file) != sheet_name(b, b_file)
+
+  distinct_ints_print_differently(a, b)
+  one = sheet_name(a, a_file).bytes
+  other = sheet_name(b, b_file).bytes
+  prove one[6..one.size - 21] == signed_decimal(a)
+  prove other[6..other.size - 21] == signed_decimal(b)
 }
 
 // Only files with names like these are ever removed.

@@ -18,7 +18,7 @@
 9. A sheet shows nothing but icons, and is cut down to what they use, so none is left unused.
 
 ## Other rules
-- Icons are the files whose names end in .png, in any case, in the folder and below it. Hidden files and folders are skipped, and so are links to folders. A link to a file has to stay inside the folder.
+- Icons are the files whose names end in .png, in any case, in the folder and below it. Hidden files and folders are skipped, and so are links to folders. A link that's named like an icon has to stay inside the folder, and lead somewhere.
 - A folder with no icons is refused, and so is an output folder that's inside it.
 - A PNG with 16 bits a channel is refused, since sheets have 8. Gamma and color profiles are neither applied nor copied, and only an animated PNG's still picture is read.
 - No side of an icon or a sheet may be over 1,000,000 pixels, which is libpng's limit.

@@ -9,8 +9,11 @@ pub type Error = no_icons | bad_picture(name: Text, reason: Text)
 pub fn read_icons(folder: Path) -> List<Icon> {
   var icons = List<Icon>()
   for entry in io.walk(folder, enter: below => not is_hidden(below)) {
-    is_png = entry.name.lower_ascii().ends_with(".png") and entry.stat.kind != :folder
+    is_png = entry.name.lower_ascii().ends_with(".png")
     if not is_png or is_hidden(entry.name) { continue }
+
+    // Unlike the entry's own stat, this one follows a link.
+    if io.stat(entry.path) is some(target) and target.kind == :folder { continue }
     image = png.decode(io.read(entry.path)) catch png.Error(e) {
       fail Error.bad_picture(entry.name, e.reason)
     }

@@ -29,3 +29,26 @@ test ! -e out
 ln -s a.png icons/link.png
 expect 0 'Packed 2 icons as 1 picture on 1 sheet.' icons build/out
 test -f build/out/coordinates.json
+
+# Folders and links to them are skipped, whatever they're called.
+mkdir icons/menu icons/folder.png
+cp icons/a.png icons/menu/b.png
+ln -s menu icons/again
+ln -s menu icons/again.png
+expect 0 'Packed 3 icons' icons build/out
+
+# The same icons give the same files, whatever was there before.
+expect 0 'Packed 3 icons' icons build/fresh
+diff -r build/out build/fresh
+
+# An icon that can't be read isn't left out quietly, and the last run's files stay.
+cp icons/a.png outside.png
+ln -s ../outside.png icons/bad.png
+expect 2 'access is denied' icons build/out
+ln -sf nothing.png icons/bad.png
+expect 2 'no such file or folder' icons build/out
+diff -r build/out build/fresh
+
+# A link doesn't hide that OUT is in ICONS.
+ln -s icons alias
+expect 2 "OUT can't be in ICONS" icons alias/out

@@ -74,12 +74,12 @@ pub fn save(folder: Path, atlas: Atlas) {
 
 fn encode_all(sheets: [Picture]) -> List<List<u8>> {
   claim if succeeds {
-    result.size == sheets.size and every i, file in result { reads_as(file, sheets[i]) }
+    result.size == sheets.size and every i, file in result { png.reads_as(file, sheets[i]) }
   }
 
   var files = List<List<u8>>()
   for i, sheet in sheets {
-    invariant files.size == i and every j, file in files { reads_as(file, sheets[j]) }
+    invariant files.size == i and every j, file in files { png.reads_as(file, sheets[j]) }
 
     files.push(png.encode(sheet))
   }
@@ -87,16 +87,12 @@ fn encode_all(sheets: [Picture]) -> List<List<u8>> {
   files
 }
 
-spec fn reads_as(contents: [u8], sheet: Picture) -> Bool {
-  any png.decode(file) returned image { file == contents and image == sheet }
-}
-
 // The file that's listed was saved, with bytes that libpng reads as this sheet.
 spec fn was_saved(folder: Path, listed: SheetFile, sheet: Picture) -> Bool {
   listed.width == sheet.width
     and listed.height == sheet.height
     and any save_file(into, name, contents) returned _ {
-      into == folder and name == listed.file and reads_as(contents, sheet)
+      into == folder and name == listed.file and png.reads_as(contents, sheet)
     }
 }
 

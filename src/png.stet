@@ -24,3 +24,8 @@ pub fn encode(image: Picture) -> List<u8> {
 
   file
 }
+
+// These bytes have been decoded, and gave this picture.
+pub spec fn reads_as(contents: [u8], image: Picture) -> Bool {
+  any decode(file) returned decoded { file == contents and decoded == image }
+}

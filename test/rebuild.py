@@ -1,17 +1,18 @@
 #!/usr/bin/env python3
-"""Packs 900 icons with the built program, $PROGRAM, and rebuilds each one as README.md says to.
+"""Packs icons with the built program, $PROGRAM, and rebuilds each one as README.md says to.
 
-It reads and writes PNG by itself, so it shares no code with the program.
+It reads and writes PNG by itself, and has its own model of the old module, so it shares no code
+with the program.
 """
 import json
 import os
 import random
+import shutil
 import struct
 import subprocess
 import zlib
 
 CLEAR = bytes(4)
-SIDE, PADDING = 384, 2
 
 
 def write_png(path, rows):
@@ -50,20 +51,15 @@ def read_png(path):
     return rows
 
 
-def make_icons(rng):
-    pictures = []
-    for _ in range(750):
-        width, height = rng.choice([(16, 16), (24, 24), (rng.randint(1, 60), rng.randint(1, 40))])
-        pictures.append([[rng.randbytes(3) + bytes([rng.randint(1, 255)]) for _ in range(width)]
-                         for _ in range(height)])
+def noise(rng, width, height):
+    return [[rng.randbytes(3) + bytes([rng.randint(1, 255)]) for _ in range(width)] for _ in range(height)]
 
-    icons = {}
-    for i, rows in enumerate(pictures + rng.choices(pictures, k=150)):
-        left, top, right, bottom = (rng.randint(0, 5) for _ in range(4))
-        rows = [[CLEAR] * left + row + [CLEAR] * right for row in rows]
-        blank = [[CLEAR] * len(rows[0])]
-        icons[f"icon {i}.png"] = blank * top + rows + blank * bottom
-    return icons
+
+def with_border(rng, rows):
+    left, top, right, bottom = (rng.randint(0, 5) for _ in range(4))
+    rows = [[CLEAR] * left + row + [CLEAR] * right for row in rows]
+    blank = [[CLEAR] * len(rows[0])]
+    return blank * top + rows + blank * bottom
 
 
 def rebuild(frame, sheet):
@@ -77,47 +73,112 @@ def rebuild(frame, sheet):
     return icon
 
 
-def is_padded(area, sheet):
+def is_padded(area, sheet, padding):
     columns = range(area["x"], area["x"] + area["width"])
     rows = range(area["y"], area["y"] + area["height"])
     return all(x >= 0 and y >= 0 and (x in columns and y in rows or sheet[y][x] == CLEAR)
-               for y in range(rows.start - PADDING, rows.stop + PADDING)
-               for x in range(columns.start - PADDING, columns.stop + PADDING))
+               for y in range(rows.start - padding, rows.stop + padding)
+               for x in range(columns.start - padding, columns.stop + padding))
 
 
+def shelve(pictures, width, height, padding):
+    """Returns the sheet, x and y that legacy/shelves.h describes for each picture."""
+    places, sheet, x, y, below = {}, 0, padding, padding, padding
+    for name in sorted(pictures, key=lambda name: (-len(pictures[name]), name)):
+        across, down = len(pictures[name][0]) + padding, len(pictures[name]) + padding
+        if x + across > width:
+            x, y = padding, below
+        if y + down > height:
+            sheet, y, below = sheet + 1, padding, padding
+        places[name] = (sheet, x, y)
+        x, below = x + across, max(below, y + down)
+    return places
+
+
+def pack(icons, marks, width, height, padding, *options):
+    """Packs the icons, and checks the rules that both versions keep.
+
+    Returns the summary, the number of sheets, and the coordinates of each icon.
+    """
+    shutil.rmtree("icons", ignore_errors=True)
+    os.mkdir("icons")
+    for name, rows in icons.items():
+        write_png(f"icons/{name}", rows)
+    with open("marks.json", "w") as file:
+        json.dump(marks, file)
+
+    summary = subprocess.check_output(
+        [os.environ["PROGRAM"], "icons", "out", "--marks", "marks.json", *options,
+         f"--width={width}", f"--height={height}", f"--padding={padding}"], text=True)
+
+    with open("out/coordinates.json") as file:
+        coordinates = json.load(file)
+    files = [sheet["file"] for sheet in coordinates["sheets"]]
+    assert sorted(os.listdir("out")) == sorted(files + ["coordinates.json"])
+    sheets = [read_png(f"out/{file}") for file in files]
+    frames = {frame["name"]: frame for frame in coordinates["icons"]}
+
+    for sheet, listed in zip(sheets, coordinates["sheets"]):
+        assert len(sheet[0]) == listed["width"] <= width and len(sheet) == listed["height"] <= height
+    assert frames.keys() == icons.keys()
+    for name, frame in frames.items():
+        assert rebuild(frame, sheets[frame["sheet"]]) == icons[name], name
+        assert is_padded(frame["area"], sheets[frame["sheet"]], padding), name
+
+    assert not any(frames[name]["turned"] for name in marks["upright"])
+    for members in marks["groups"].values():
+        assert len({frames[name]["sheet"] for name in members}) == 1
+    return summary, len(sheets), frames
+
+
+def check_new_packing(rng):
+    side, padding = 384, 2
+    distinct = [noise(rng, *rng.choice([(16, 16), (24, 24), (rng.randint(1, 60), rng.randint(1, 40))]))
+                for _ in range(750)]
+    pictures = {f"icon {i}.png": rows for i, rows in enumerate(distinct + rng.choices(distinct, k=150))}
+    icons = {name: with_border(rng, rows) for name, rows in pictures.items()}
+    names = rng.sample(list(icons), 400)
+    marks = {"upright": names[100:], "groups": {f"group {i}": names[i * 20:i * 20 + 20] for i in range(8)}}
+
+    summary, sheet_count, frames = pack(icons, marks, side, side, padding, "--rotate")
+    old_count = 1 + max(sheet for sheet, _, _ in shelve(pictures, side, side, padding).values())
+    assert f"Used the new packing. The old one needs {old_count} sheets" in summary, summary
+    assert any(frame["turned"] for frame in frames.values())
+
+    # Each picture is stored once, and on as few sheets as their area allows.
+    stored = {(frame["sheet"], *frame["area"].values()) for frame in frames.values()}
+    assert len(stored) == 750
+    needed = sum((width + padding) * (height + padding) for *_, width, height in stored)
+    assert sheet_count == -(-needed // (side - padding) ** 2) <= old_count
+
+
+def check_old_packing(rng, padding, is_grouped):
+    """Random jobs seldom suit shelves, so this one is made to.
+
+    Two pictures fill a sheet each. Five blocks fill two shelves of a third, which no strategy of the
+    new packer finds, and there's just room at the end for two thin twins and a blank.
+    """
+    unit = 16
+    blocks = {f"block {i}.png": noise(rng, across * unit - padding, down * unit - padding)
+              for i, (across, down) in enumerate([(4, 4), (7, 3), (3, 4), (2, 6), (4, 5)])}
+    width, height = 10 * unit + padding + 3 * (1 + padding), 10 * unit + padding
+    twin = noise(rng, 1, 2)
+    pictures = blocks | {"twin a.png": twin, "twin b.png": twin, 'blank "é".png': [[CLEAR]]}
+    pictures |= {f"full {i}.png": noise(rng, width - 2 * padding, height - 2 * padding) for i in range(2)}
+    icons = {name: with_border(rng, rows) for name, rows in pictures.items()}
+    marks = {"upright": list(blocks), "groups": {"blocks": list(blocks)} if is_grouped else {}}
+
+    summary, sheet_count, frames = pack(icons, marks, width, height, padding, "--rotate")
+    new_one = "can't place every icon" if is_grouped else "needs 4 sheets"
+    assert summary == f"Packed 10 icons as 10 pictures on 3 sheets.\nUsed the old packing. The new one {new_one}.\n", summary
+    assert sheet_count == 3 and not any(frame["turned"] for frame in frames.values())
+    places = {name: (frame["sheet"], frame["area"]["x"], frame["area"]["y"]) for name, frame in frames.items()}
+    assert places == shelve(pictures, width, height, padding)
+
+
+# They all save in one folder, so each has to clear away the sheets of the one before.
 rng = random.Random(1)
-icons = make_icons(rng)
-os.mkdir("icons")
-for name, rows in icons.items():
-    write_png(f"icons/{name}", rows)
-
-names = rng.sample(list(icons), 400)
-marks = {"upright": names[100:], "groups": {f"group {i}": names[i * 20:i * 20 + 20] for i in range(8)}}
-with open("marks.json", "w") as file:
-    json.dump(marks, file)
-
-subprocess.run([os.environ["PROGRAM"], "icons", "out", "--rotate", "--marks", "marks.json",
-                f"--width={SIDE}", f"--height={SIDE}", f"--padding={PADDING}"], check=True)
-
-with open("out/coordinates.json") as file:
-    coordinates = json.load(file)
-sheets = [read_png(f"out/{sheet['file']}") for sheet in coordinates["sheets"]]
-frames = {frame["name"]: frame for frame in coordinates["icons"]}
-
-for sheet, listed in zip(sheets, coordinates["sheets"]):
-    assert len(sheet[0]) == listed["width"] <= SIDE and len(sheet) == listed["height"] <= SIDE
-assert frames.keys() == icons.keys()
-for name, frame in frames.items():
-    assert rebuild(frame, sheets[frame["sheet"]]) == icons[name], name
-    assert is_padded(frame["area"], sheets[frame["sheet"]]), name
-
-assert any(frame["turned"] for frame in frames.values())
-assert not any(frames[name]["turned"] for name in marks["upright"])
-for members in marks["groups"].values():
-    assert len({frames[name]["sheet"] for name in members}) == 1
-
-# Each picture is stored once, and on as few sheets as their area allows.
-stored = {(frame["sheet"], *frame["area"].values()) for frame in frames.values()}
-assert len(stored) == 750
-needed = sum((width + PADDING) * (height + PADDING) for *_, width, height in stored)
-assert len(sheets) == -(-needed // (SIDE - PADDING) ** 2)
+check_new_packing(rng)
+for padding in [0, 1, 3]:
+    for is_grouped in [False, True]:
+        check_old_packing(rng, padding, is_grouped)

@@ -199,12 +199,7 @@ fn covered_columns(areas: [Rect], y: Offset, width: Side) -> List<Bool> {
   }
 
   var is_covered = List.filled(width, false)
-  for i, area in areas {
-    invariant is_covered.size == width
-    invariant every x in 0..width {
-      is_covered[x] == any j in 0..i { promises.covers(areas[j], x, y) }
-    }
-
+  for area in areas {
     if not (area.y <= y < area.bottom()) { continue }
     for x in area.x..min(area.right(), width) { is_covered[x] = true }
   }

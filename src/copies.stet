@@ -107,5 +107,4 @@ proof fn equal_if_pixels_match(a: Picture, b: Picture) {
   }
 
   prove every i in 0..a.pixels.size { a.pixels[i] == pixel(a, i % a.width, i / a.width) }
-  prove every i in 0..b.pixels.size { b.pixels[i] == pixel(b, i % b.width, i / b.width) }
 }

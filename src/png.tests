@@ -22,6 +22,20 @@ const sixteen_bits = "iVBORw0KGgoAAAANSUhEUgAAAAEAAAABEAAAAABq7kcWAAAAC0lEQVR42m
 const boastful = "iVBORw0KGgoAAAANSUhEUgANu6AADbugCAYAAADQvZGPAAAAC0lEQVR42mNgAAIAAAUAAen6"
   + "3NgAAAAASUVORK5CYII="
 
+// Each is 2 by 1, with a palette of magenta and green, and has the right CRC in every chunk. In the
+// first two, magenta is meant to be transparent.
+const too_many_alphas = "iVBORw0KGgoAAAANSUhEUgAAAAIAAAABCAMAAADD/I+4AAAABlBMVEX/AP8A/wAMgumA"
+  + "AAAAA3RSTlMA//9EUNYhAAAAC0lEQVR4nGNgYAQAAAQAAr96P0oAAAAASUVORK5CYII="
+
+const late_alphas = "iVBORw0KGgoAAAANSUhEUgAAAAIAAAABCAMAAADD/I+4AAAABlBMVEX/AP8A/wAMgumA"
+  + "AAAAC0lEQVR4nGNgYAQAAAQAAr96P0oAAAABdFJOUwBA5thmAAAAAElFTkSuQmCC"
+
+const third_color = "iVBORw0KGgoAAAANSUhEUgAAAAIAAAABCAMAAADD/I+4AAAABlBMVEX/AP8A/wAMgumA"
+  + "AAAAC0lEQVR4nGNgZAIAAAcABHZJ4ygAAAAASUVORK5CYII="
+
+const changed_pixel = "iVBORw0KGgoAAAANSUhEUgAAAAIAAAABCAMAAADD/I+4AAAABlBMVEX/AP8A/wAMgumA"
+  + "AAAACklEQVR4AQEDAPz/AAAAfKev8wAAAARJREFUAAQAAgMkLvcAAAAASUVORK5CYII="
+
 fn sample(text: Str) -> List<u8> { codec.from_base64(text) else panic("a sample is base64") }
 
 test "each kind of PNG is read with its exact colors" {
@@ -52,6 +66,17 @@ test "a file that's cut short or has a changed byte is refused" {
     changed[at] ^= 1
     expect decode(changed) fails Error { .. }
   }
+}
+
+test "a file whose pixels would have to be guessed is refused" {
+  (file, reason) = each(
+    (too_many_alphas, "tRNS: invalid"),
+    (late_alphas, "tRNS: out of place"),
+    (third_color, "a pixel's color isn't in the palette"),
+    (changed_pixel, "IDAT: incorrect data check"),
+  )
+
+  expect decode(sample(file)) fails Error { reason }
 }
 
 type Small = Int where 1 <= it <= 9

@@ -1,5 +1,6 @@
 // These tests call the real libpng. The samples were made without it.
 import codec
+import ./sample_pngs { Chunk, Kind, PngRecipe, Sample }
 import ./sketches { sketch }
 
 // 3 by 1, with 2 bits a pixel: hidden white, half transparent red, and blue.
@@ -77,6 +78,61 @@ test "a file whose pixels would have to be guessed is refused" {
   )
 
   expect decode(sample(file)) fails Error { reason }
+}
+
+test "every sound PNG is read as the picture that it stands for" (recipe: PngRecipe) {
+  for kind in Kind.all {
+    sound = recipe.sample(kind)
+    expect decode(sound.file()) == sound.picture
+  }
+}
+
+// Returns the files that a faulty writer might make of a sample. None stands for another picture.
+fn botched(sound: Sample, noise: u16) -> List<Sample> {
+  var files = List<Sample>()
+  for i, chunk in sound.chunks {
+    for place in 0..sound.chunks.size {
+      var moved = copy sound, repeated = copy sound
+      moved.chunks.insert(place, moved.chunks.remove(i))
+      repeated.chunks.insert(place, chunk)
+      files.extend([moved, repeated])
+    }
+
+    var changed = copy sound
+    edit contents = changed.chunks[i].contents
+    match chunk.name {
+      "PLTE" => contents.truncate(contents.size - 3)
+      "tRNS" => contents.grow_by(1 + Int(noise) % 256, 0xff)
+      else => if not contents.is_empty() { contents[Int(noise) % contents.size] ^= 1 }
+    }
+
+    files.push(changed)
+  }
+
+  files
+}
+
+test "a faulty PNG is never read as a different picture" (recipe: PngRecipe, noise: u16) {
+  for kind in Kind.all {
+    for faulty in botched(recipe.sample(kind), noise) {
+      image = decode(faulty.file()) catch Error(_) { continue }
+      expect image == faulty.picture
+    }
+  }
+}
+
+test "no chunk that leaves the pixels alone gets an icon refused" (recipe: PngRecipe, junk: [u8]) {
+  name = each("iCCP", "gAMA", "sRGB", "bKGD", "zTXt", "eXIf", "acTL", "fdAT", "mkBF")
+  var file = recipe.sample(:palette_4)
+  file.chunks.insert(each(0, file.chunks.size), Chunk { name, contents: junk })
+  expect decode(file.file()) == file.picture
+}
+
+test "an editor's own data may be larger than libpng's usual limit" {
+  recipe = PngRecipe { width: 2, height: 2, is_interlaced: false, has_alphas: false, seed: 0 }
+  var file = recipe.sample(:rgba)
+  file.chunks.insert(0, Chunk { name: "mkBF", contents: List.filled(9_000_000, u8(0)) })
+  expect decode(file.file()) == file.picture
 }
 
 type Small = Int where 1 <= it <= 9

@@ -17,7 +17,7 @@ static void keep_error(png_structp png, png_const_charp text) {
   png_longjmp(png, 1);
 }
 
-// Warnings are about such things as color profiles, which aren't used.
+// A fault that could change a pixel is an error, and not a warning.
 static void ignore_warning(png_structp png, png_const_charp text) { (void)png, (void)text; }
 
 static void read_bytes(png_structp png, png_bytep out, size_t size) {
@@ -35,11 +35,62 @@ static void write_bytes(png_structp png, png_bytep data, size_t size) {
 
 static void flush_nothing(png_structp png) { (void)png; }
 
+// Returns the rows, once libpng has converted each to `row_size` bytes, and checks the rest of the file.
+static png_bytep read_rows(png_structp png, png_infop info, size_t row_size, size_t height) {
+  int passes = png_set_interlace_handling(png);
+  png_read_update_info(png, info);
+  if (png_get_rowbytes(png, info) != row_size) png_error(png, "it can't be converted to RGBA");
+
+  png_bytep rows = stet_allocate(row_size * height);
+  for (int pass = 0; pass < passes; pass++) {
+    for (size_t y = 0; y < height; y++) png_read_row(png, rows + y * row_size, NULL);
+  }
+
+  png_read_end(png, info);
+  return rows;
+}
+
+static uint32_t *read_colors(png_structp png, png_infop info, size_t width, size_t height) {
+  png_set_expand(png);
+  png_set_gray_to_rgb(png);
+  png_set_add_alpha(png, 0xff, PNG_FILLER_AFTER);
+  uint32_t *pixels = (uint32_t *)read_rows(png, info, 4 * width, height);
+  for (size_t i = 0; i < width * height; i++) pixels[i] = png_get_uint_32((png_bytep)&pixels[i]);
+  return pixels;
+}
+
+// libpng could look the colors up, but it makes a pixel black if the palette is too short for it.
+static uint32_t *read_by_palette(png_structp png, png_infop info, size_t width, size_t height) {
+  png_set_packing(png);
+  png_bytep indexes = read_rows(png, info, width, height);
+
+  png_colorp colors = NULL;
+  png_bytep alphas = NULL;
+  int color_count = 0, alpha_count = 0;
+  png_get_PLTE(png, info, &colors, &color_count);
+  png_get_tRNS(png, info, &alphas, &alpha_count, NULL);
+
+  uint32_t *pixels = stet_allocate(4 * width * height);
+  for (size_t i = 0; i < width * height; i++) {
+    int index = indexes[i];
+    if (index >= color_count) png_error(png, "a pixel's color isn't in the palette");
+    png_color color = colors[index];
+    png_byte rgba[] = {color.red, color.green, color.blue, index < alpha_count ? alphas[index] : 0xff};
+    pixels[i] = png_get_uint_32(rgba);
+  }
+
+  return pixels;
+}
+
 static Raster read_raster(png_structp png, png_infop info, Bytes rest) {
   size_t file_size = rest.size;
   png_set_read_fn(png, &rest, read_bytes);
-  // By default a damaged transparency chunk is skipped, which would make the icon opaque.
+  // By default libpng carries on after many faults, such as by dropping the icon's transparency.
   png_set_crc_action(png, PNG_CRC_ERROR_QUIT, PNG_CRC_ERROR_QUIT);
+  png_set_benign_errors(png, 0);
+  // Only the chunks that give the pixels are parsed, so the others may hold anything, of any size.
+  png_set_keep_unknown_chunks(png, PNG_HANDLE_CHUNK_NEVER, NULL, -1);
+  png_set_chunk_malloc_max(png, 0);
   png_read_info(png, info);
 
   size_t width = png_get_image_width(png, info), height = png_get_image_height(png, info);
@@ -48,20 +99,9 @@ static Raster read_raster(png_structp png, png_infop info, Bytes rest) {
     png_error(png, "the file is too short for its width and height");
   }
 
-  png_set_expand(png);
-  png_set_gray_to_rgb(png);
-  png_set_add_alpha(png, 0xff, PNG_FILLER_AFTER);
-  int passes = png_set_interlace_handling(png);
-  png_read_update_info(png, info);
-  if (png_get_rowbytes(png, info) != 4 * width) png_error(png, "it can't be converted to RGBA");
-
-  uint32_t *pixels = stet_allocate(4 * width * height);
-  for (int pass = 0; pass < passes; pass++) {
-    for (size_t y = 0; y < height; y++) png_read_row(png, (png_bytep)(pixels + y * width), NULL);
-  }
-  png_read_end(png, NULL);
-
-  for (size_t i = 0; i < width * height; i++) pixels[i] = png_get_uint_32((png_bytep)&pixels[i]);
+  uint32_t *pixels = png_get_color_type(png, info) == PNG_COLOR_TYPE_PALETTE
+                         ? read_by_palette(png, info, width, height)
+                         : read_colors(png, info, width, height);
   return (Raster){.width = (int64_t)width, .height = (int64_t)height, .pixels = {pixels, width * height}};
 }
 

@@ -19,7 +19,15 @@ pub table Kind | color_type: u8 | depth: u8 | channels: Int {
 }
 
 pub type Length = Int where 1 <= it <= 9
-pub data PngRecipe { width: Length, height: Length, is_interlaced: Bool, has_alphas: Bool, seed: u32 }
+
+pub data PngRecipe {
+  width: Length,
+  height: Length,
+  is_interlaced: Bool,
+  has_alphas: Bool,
+  seed: u32,
+}
+
 pub data Chunk { name: Text, contents: List<u8> }
 
 // The chunks are those between IHDR and IEND, and the picture is what they stand for.
@@ -41,7 +49,10 @@ pub fn PngRecipe.sample(self, kind: Kind) -> Sample {
 
   // Without a palette, tRNS names the one color that's transparent.
   has_key = @has_alphas and kind.color_type is 0 | 2
-  if has_key { alphas = values[0].flat_map(value => concat([u16(value).be_bytes()])) }
+  if has_key {
+    alphas = values[0].flat_map(value => concat([u16(value).be_bytes()]))
+  }
+
   if @has_alphas and has_palette {
     alphas = List.filled_by(1 + rng.below(levels), _ => u8(rng.below(4) * 85))
   }
@@ -77,7 +88,15 @@ pub fn PngRecipe.sample(self, kind: Kind) -> Sample {
 fn PngRecipe.scanlines(self, values: [List<u8>], depth: u8) -> List<u8> {
   // A pass has a first column and row, and a step across and down.
   passes: List<(Int, Int, Int, Int)> = if @is_interlaced {
-    [(0, 0, 8, 8), (4, 0, 8, 8), (0, 4, 4, 8), (2, 0, 4, 4), (0, 2, 2, 4), (1, 0, 2, 2), (0, 1, 1, 2)]
+    [
+      (0, 0, 8, 8),
+      (4, 0, 8, 8),
+      (0, 4, 4, 8),
+      (2, 0, 4, 4),
+      (0, 2, 2, 4),
+      (1, 0, 2, 2),
+      (0, 1, 1, 2),
+    ]
   } else {
     [(0, 0, 1, 1)]
   }

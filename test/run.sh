@@ -49,6 +49,12 @@ ln -sf nothing.png icons/bad.png
 expect 2 'no such file or folder' icons build/out
 diff -r build/out build/fresh
 
+# JSON can't hold a name that isn't UTF-8, such as this one in Latin-1.
+mkdir latin
+cp icons/a.png "latin/$(printf 'caf\351').png"
+expect 2 "its name isn't UTF-8" latin build/out
+diff -r build/out build/fresh
+
 # A link doesn't hide that OUT is in ICONS.
 ln -s icons alias
 expect 2 "OUT can't be in ICONS" icons alias/out

@@ -1,5 +1,6 @@
 // Reads the icons in a folder.
 import io
+import system
 import ./job { Icon }
 import ./picture { Picture }
 import ./png
@@ -13,6 +14,11 @@ pub fn read_icons(folder: Path) -> List<Icon> {
     any io.walk(walked, _, _) returned entries {
       walked == folder and every entry in entries { is_accounted_for(entry, result) }
     }
+  }
+
+  // A name is spelled byte for byte as it is on the disk.
+  claim if succeeds {
+    every icon in result { system.raw_name_bytes(icon.name) == icon.name.bytes }
   }
 
   var icons = List<Icon>()

@@ -20,6 +20,7 @@
 
 ## Other rules
 - Icons are the files whose names end in .png, in any case, in the folder and below it. Hidden files and folders are skipped, and so are links to folders. A link that's named like an icon has to stay inside the folder, and lead somewhere.
+- An icon whose path in the folder isn't UTF-8 is refused, since the coordinates couldn't name it.
 - A folder with no icons is refused, and so is an output folder that's inside it.
 - A PNG with 16 bits a channel is refused, since sheets have 8. Gamma and color profiles are neither applied nor copied, and only an animated PNG's still picture is read.
 - A PNG is refused if a checksum is wrong, or if its pixels, palette or transparency break the standard, even where a viewer would guess and show it. Its other chunks are skipped unread. libpng misses a wrong checksum of the pixels that is itself spread over several tiny chunks.

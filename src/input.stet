@@ -30,6 +30,13 @@ pub fn read_icons(folder: Path) -> List<Icon> {
 
     // Unlike the entry's own stat, this one follows a link.
     if io.stat(entry.path) is some(target) and target.kind == :folder { continue }
+
+    // A listing has stand-ins for bytes that aren't UTF-8, and nobody would look an icon up by
+    // those.
+    if system.raw_name_bytes(entry.name) != entry.name.bytes {
+      fail Error.bad_picture(entry.name, "its name isn't UTF-8")
+    }
+
     image = png.decode(io.read(entry.path)) catch png.Error(e) {
       fail Error.bad_picture(entry.name, e.reason)
     }

@@ -141,6 +141,19 @@ test "a full disk is reported" with scenarios {
   })
 }
 
+test "an old sheet that can't be removed isn't reported as a failure to save" with scenarios {
+  with_tool(() => {
+    stuck = "out/sheet-0-0123456789abcdef.png"
+    write_file(stuck, "")
+    scenarios.main_host().edit_disk(disk => disk.denied.push(stuck))
+    expect run_command("icons out") == refusal(
+      3,
+      "the new sheets and coordinates are saved, but old sheets may be left: \"{stuck}\": access is denied",
+    )
+    expect saved_coordinates().icons.size == 3
+  })
+}
+
 test "a packing that fails its audit isn't saved" with scenarios {
   with_tool(() => {
     OldModule.trim.answer_next(Rect { x: 1, y: 1, width: 2, height: 1 })

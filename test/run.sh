@@ -41,6 +41,17 @@ expect 0 'Packed 3 icons' icons build/out
 expect 0 'Packed 3 icons' icons build/fresh
 diff -r build/out build/fresh
 
+# Only files are removed. A folder or a link isn't an old sheet, whatever it's called.
+mine=0123456789abcdef.png
+mkdir -p kept/sheet-1-$mine kept/sheet-2-$mine/work
+ln -s coordinates.json kept/sheet-3-$mine
+touch kept/sheet-4-$mine
+expect 0 'Packed 3 icons' icons kept
+test -d kept/sheet-1-$mine
+test -d kept/sheet-2-$mine/work
+test -L kept/sheet-3-$mine
+test ! -e kept/sheet-4-$mine
+
 # An icon that can't be read isn't left out quietly, and the last run's files stay.
 cp icons/a.png outside.png
 ln -s ../outside.png icons/bad.png

@@ -40,6 +40,16 @@ pub fn save(folder: Path, atlas: Atlas) {
     }
   }
 
+  // What's removed was seen to be a plain file, and not a folder or a link.
+  claim before remove_file(_, name) {
+    any io.list(listed) returned entries {
+      listed == folder and any entry in entries { entry.name == name and entry.stat.kind == :file }
+    }
+  }
+
+  // Once the new coordinates are safe, no failure passes for a failure to save them.
+  claim if save_coordinates returned _ { never (fails io.Error) }
+
   files = encode_all(atlas.sheets)
   io.make_folders(folder)
 

@@ -33,4 +33,4 @@
 - The old packing turns nothing, and stores every icon separately, even when it's the one that's used.
 - The new packing wins a tie. If only one version can place every icon and keep every group, that one is used.
 - The same icons and options give the same files.
-- In the output folder, only files named like sheet-0-b255b6e35159589a.png are ever removed.
+- In the output folder, only files named like sheet-0-b255b6e35159589a.png are ever removed, and no folder or link is. If one can't be removed, the new sheets and coordinates stay, and the message says so.

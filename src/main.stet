@@ -58,7 +58,7 @@ Options is cli.Cli { icons as "ICONS", out as "OUT" }
 table Trouble | exit_code: u8 {
   no_room     | 1
   bad_input   | 2
-  not_saved   | 3
+  bad_output  | 3
   bug         | 4
 }
 
@@ -140,9 +140,11 @@ fn run(options: Options) {
     message: Text = match e {
       io.Error(reason) => "{reason}"
       png.Error(problem) => "can't write a sheet: {problem.reason}"
+      output.NotTidied(problem) =>
+        "the new sheets and coordinates are saved, but old sheets may be left: {problem.cause}"
     }
 
-    fail Failure { trouble: :not_saved, message }
+    fail Failure { trouble: :bad_output, message }
   }
 
   Console.print(report.summary(outcome))

@@ -2,6 +2,7 @@
 //
 // A sheet's name has a hash of its contents, so new sheets don't replace the ones that the old
 // coordinates name. Saving the coordinates then switches to all of them at once.
+import file_details
 import io
 import json { Json }
 import xxh
@@ -15,6 +16,9 @@ pub data SheetFile { file: Text, width: Int, height: Int }
 pub data Coordinates { sheets: List<SheetFile>, icons: List<Frame> }
 
 Coordinates is Json
+
+// The atlas was saved, but sheets of earlier runs may be left beside it.
+pub data NotTidied { cause: io.Error }
 
 pub fn save(folder: Path, atlas: Atlas) {
   claim never uses files except [files.read, io.make_folders, io.lock, save_file, remove_file]
@@ -42,8 +46,8 @@ pub fn save(folder: Path, atlas: Atlas) {
 
   // What's removed was seen to be a plain file, and not a folder or a link.
   claim before remove_file(_, name) {
-    any io.list(listed) returned entries {
-      listed == folder and any entry in entries { entry.name == name and entry.stat.kind == :file }
+    any file_details.metadata(path, follow) returned some(found) {
+      path == path_of(folder, name) and not follow and found.kind == :file
     }
   }
 
@@ -75,9 +79,14 @@ pub fn save(folder: Path, atlas: Atlas) {
   }
 
   save_coordinates(folder, Coordinates { sheets, icons: atlas.frames })
+  remove_old_sheets(folder, sheets) catch io.Error(cause) { fail NotTidied { cause } }
+}
+
+fn remove_old_sheets(folder: Path, current: [SheetFile]) {
   for name in io.list_names(folder) {
-    is_current = sheets.any(sheet => sheet.file == name)
-    if is_sheet_name(name) and not is_current { remove_file(folder, name) }
+    if not is_sheet_name(name) or current.any(sheet => sheet.file == name) { continue }
+    found = file_details.metadata(path_of(folder, name), follow: false) else continue
+    if found.kind == :file { remove_file(folder, name) }
   }
 }
 

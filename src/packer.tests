@@ -98,6 +98,14 @@ test "groups that have a picture in common share a sheet if they fit, and otherw
   expect Set.of(apart.map(frame => (frame.sheet, frame.area))).size == 5
 }
 
+test "a picture that has to be copied doesn't get others copied too" {
+  var job = job_of(1, 8, [(1, 1), (1, 4), (1, 2), (1, 2), (1, 1)])
+  job.icons.push(Icon { ..job.icons[0], name: "a and b don't fit together" })
+  job.icons.push(Icon { ..job.icons[2], name: "b and c do" })
+  expect sheet_numbers(with_groups(job, ["a", "a", "b", "b", "c", "b", "c"]))
+    == [1, 1, 0, 0, 0, 0, 0]
+}
+
 test "a group is turned if that's the only way to fit it" {
   job = with_groups(job_of(8, 8, [(8, 5), (3, 8)]), ["a", "a"])
   expect packed(job) fails :for_groups(["a"])

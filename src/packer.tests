@@ -1,3 +1,4 @@
+import random
 import ./atlas { Atlas }
 import ./audit
 import ./copies
@@ -148,5 +149,44 @@ test "with groups, a picture is only stored again for a group on another sheet" 
     }
 
     expect is_needed_here or not is_copied
+  }
+}
+
+// Returns the icons that are tied to these by a group, or by a picture that's stored only once.
+fn tied_to(start: [Int], job: Job, is_copied: [Bool]) -> Set<Int> {
+  var tied = Set.of(start)
+  for _ in job.icons {
+    for i in tied.keys() {
+      icon = job.icons[i]
+      for j, other in job.icons {
+        is_twin = other.picture == icon.picture
+        if other.groups == icon.groups or (is_twin and not is_copied[i]) { tied.add(j) }
+      }
+    }
+  }
+
+  tied
+}
+
+// Each picture is as wide as a sheet, so they fit on one exactly if their heights add up to fit.
+test "a picture is only copied if the icons that are tied to it overfill a sheet" (seed: u32) {
+  var rng = random.new(u64(seed))
+  strips = job_of(1, 9, List.filled_by(12, _ => (1, 1 + rng.below(3))))
+  var job = Job { ..strips, icons: [] }
+  for group in 0..6 {
+    for _ in 0..=rng.below(3) {
+      job.icons.push(Icon { ..strips.icons[rng.below(12)], groups: ["{group}"] })
+    }
+  }
+
+  sheets = sheet_numbers(job)
+  everyone = List.filled_by(job.icons.size, i => Int(i))
+  twins = job.icons.map(icon => { everyone.filter(i => job.icons[i].picture == icon.picture) })
+
+  is_copied = twins.map(positions => Set.of(positions.map(i => sheets[i])).size > 1)
+  for i, positions in twins {
+    if not is_copied[i] { continue }
+    pictures = Set.of(tied_to(positions, job, is_copied).map(j => copy job.icons[j].picture))
+    expect pictures.keys().sum(image => image.height) > job.spec.height
   }
 }

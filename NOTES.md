@@ -3,7 +3,7 @@
 ## Open questions about the spec
 - **What if the old packing has fewer sheets, but splits a group?** The old module knows nothing of groups, so the two rules can clash. The group wins: the new packing is kept, and the summary says why.
 - **What if one packing fails its check, and the other would serve?** That's a bug, so the run stops with exit code 4 and saves nothing, where falling back would hide it.
-- **What if groups on different sheets need the same picture?** Groups that have a picture in common go on one sheet, so that it's stored once. If all the groups that are linked in this way don't fit there, the groups win again. Each is then placed by itself, and each sheet that needs the picture gets one copy.
+- **What if groups on different sheets need the same picture?** Groups that have a picture in common go on one sheet, so that it's stored once. If they don't all fit there, those with the most pixels in common are joined first. A picture is only copied if the groups that need it don't fit together, along with those that they've already joined. Each sheet that needs it then gets one copy, which may be more than the fewest possible.
 - **Is the color of a fully transparent pixel part of "pixel for pixel"?** Taken as no, since trimming has to drop such pixels. They all come back as transparent black. Every other pixel keeps its exact red, green, blue and alpha.
 - **Is padding set for each icon?** Taken as one number for the whole run, which also applies at a sheet's edges.
 

@@ -52,15 +52,58 @@ fn group_batches(job: Job, pieces: Pieces) -> List<Batch> {
       continue
     }
 
-    for bundle in linked(cluster, job, pieces, by_pictures: false) {
-      batch = fitting_batch(bundle, job, pieces)
+    required = linked(cluster, job, pieces, by_pictures: false).map(bundle => {
+      fitting_batch(bundle, job, pieces)
         else fail NoRoom.for_groups(Set.of(bundle.flat_map(i => copy job.icons[i].groups)).keys())
+    })
 
-      batches.push(batch)
-    }
+    batches.append(joined(required, job, pieces))
   }
 
   batches
+}
+
+// For batches that don't all fit on one sheet. It joins those that need the same picture, if they
+// fit along with all that they've already joined.
+fn joined(take batches: List<Batch>, job: Job, pieces: Pieces) -> List<Batch> {
+  // A joined batch is kept at the root of its set.
+  var sets = graph.UnionFind.new(), too_large = Set<List<Size>>()
+  for positions in sharers(batches, pieces) {
+    roots = Set.of(positions.map(position => sets.find(position))).keys().sorted()
+    if roots.size == 1 { continue }
+    icons = roots.flat_map(root => copy batches[root].icons)
+    if too_large.has(icons) { continue }
+
+    if fitting_batch(icons, job, pieces) is some(batch) {
+      for root in roots { _ = sets.union(root, roots[0]) }
+      batches[sets.find(roots[0])] = batch
+    } else {
+      too_large.add(icons)
+    }
+  }
+
+  var kept = List<Batch>()
+  for position, batch in batches {
+    if sets.find(position) == position { kept.push(batch) }
+  }
+
+  kept
+}
+
+// Returns the positions of the batches that need each picture, without repeating a list. Those that
+// have the most pixels in common come first.
+fn sharers(batches: [Batch], pieces: Pieces) -> List<List<Size>> {
+  var needed_by = Map<Size, List<Size>>()
+  for position, batch in batches {
+    for id in batch.pieces { needed_by.get_or_insert(id, []).push(position) }
+  }
+
+  var pixels = Map<List<Size>, Int>()
+  for id, positions in needed_by {
+    pixels.get_or_insert(positions, 0) += pieces.distinct[id].extent.area()
+  }
+
+  pixels.entry_list().sorted_by(entry => -entry.value).map(entry => copy entry.key)
 }
 
 fn fitting_batch(icons: [Size], job: Job, pieces: Pieces) -> Batch? {

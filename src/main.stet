@@ -67,6 +67,7 @@ data Failure { trouble: Trouble, message: Text }
 fn bad_input(take message: Text) -> Failure { Failure { trouble: :bad_input, message } }
 
 fn read_job(options: Options) -> Job {
+  claim never uses files except [files.read]
   claim if succeeds {
     result.spec
         == SheetSpec { width: options.width, height: options.height, padding: options.padding }

@@ -126,6 +126,7 @@ fn save_coordinates(folder: Path, coordinates: Coordinates) {
 
 // Claims can compare names more easily than paths, so every change goes through these two.
 fn save_file(folder: Path, name: Str, contents: [u8]) {
+  claim never uses files except [io.save]
   claim if succeeds { io.save returned _ }
   claim before io.save(path, saved, durable) {
     path == path_of(folder, name) and saved == contents and durable
@@ -135,6 +136,7 @@ fn save_file(folder: Path, name: Str, contents: [u8]) {
 }
 
 fn remove_file(folder: Path, name: Str) {
+  claim never uses files except [io.remove]
   claim before io.remove(path, _) { path == path_of(folder, name) }
 
   io.remove(path_of(folder, name))

@@ -16,6 +16,13 @@ pub fn read_icons(folder: Path) -> List<Icon> {
     }
   }
 
+  // Nothing else is taken for an icon, and none has a mark yet.
+  claim if succeeds {
+    any io.walk(walked, _, _) returned entries {
+      walked == folder and every icon in result { is_from(entries, icon) and icon.is_unmarked() }
+    }
+  }
+
   // A name is spelled byte for byte as it is on the disk.
   claim if succeeds {
     every icon in result { system.raw_name_bytes(icon.name) == icon.name.bytes }
@@ -55,6 +62,12 @@ spec fn is_accounted_for(entry: io.WalkEntry, icons: [Icon]) -> Bool {
     or any icon in icons {
       icon.name == entry.name and was_read(entry.path, icon.picture)
     }
+}
+
+spec fn is_from(entries: [io.WalkEntry], icon: Icon) -> Bool {
+  is_icon_name(icon.name) and any entry in entries {
+    entry.name == icon.name and was_read(entry.path, icon.picture)
+  }
 }
 
 spec fn was_read(file: Path, image: Picture) -> Bool {

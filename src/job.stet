@@ -6,6 +6,8 @@ import ./picture { Picture }
 // The icons that name a group have to share a sheet.
 pub data Icon { name: Text, picture: Picture, is_upright: Bool = false, groups: List<Text> = [] }
 
+pub spec fn Icon.is_unmarked(self) -> Bool { not @is_upright and @groups.size == 0 }
+
 pub data Job { icons: List<Icon>, spec: SheetSpec, may_turn: Bool = false }
 
 // An icon without its transparent border, and where that part was in the whole.

@@ -93,6 +93,10 @@ fn read_job(options: Options) -> Job {
     }
   }
 
+  claim if succeeds and options.marks is none {
+    every icon in result.icons { icon.is_unmarked() }
+  }
+
   if io.is_within(options.out.path(), options.icons.path()) {
     fail bad_input("OUT can't be in ICONS, or the next run would pack the sheets")
   }

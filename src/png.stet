@@ -6,6 +6,18 @@ pub data Error { reason: Text }
 
 // Colors are taken as they're stored, without applying gamma or a color profile.
 pub fn decode(file: [u8]) -> Picture {
+  // Only the hidden color of a fully transparent pixel differs from what libpng read.
+  claim if succeeds {
+    any Libpng.decode(given) returned raster {
+      given == file
+        and result.width == raster.width
+        and result.height == raster.height
+        and every i, rgba in raster.pixels {
+          result.pixels[i] == if (rgba & 0xff) == 0 { 0 } else { rgba }
+        }
+    }
+  }
+
   raster = Libpng.decode(file) catch e { fail Error { reason: e.message } }
   Picture { width: raster.width, height: raster.height, pixels: raster.pixels.map(pixel_of) }
 }

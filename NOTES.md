@@ -4,6 +4,8 @@
 - **What if the old packing has fewer sheets, but splits a group?** The old module knows nothing of groups, so the two rules can clash. The group wins: the new packing is kept, and the summary says why.
 - **What if one packing fails its check, and the other would serve?** That's a bug, so the run stops with exit code 4 and saves nothing, where falling back would hide it.
 - **What if groups on different sheets need the same picture?** Groups that have a picture in common go on one sheet, so that it's stored once. If they don't all fit there, those with the most pixels in common are joined first. A picture is only copied if the groups that need it don't fit together, along with those that they've already joined. Each sheet that needs it then gets one copy, which may be more than the fewest possible.
+- **Should a group be tried on shelves by itself, before it's refused?** Today it's refused if the new packer can't fit it on a sheet and the old packing of the whole job splits it. So adding an unrelated icon can get a job refused. Of 1,000 random groups that just filled a sheet's shelves, the new packer missed 84. The alternative is a sheet that's laid out on shelves inside the new packing.
+- **What if a group only fits with a picture turned, and an upright icon outside the group has the same picture?** It can't be both stored once and turned for the group, so the run is refused with "can't fit the group". The alternative is a second, upright copy on another sheet, which loosens rule 6.
 - **Is the color of a fully transparent pixel part of "pixel for pixel"?** Taken as no, since trimming has to drop such pixels. They all come back as transparent black. Every other pixel keeps its exact red, green, blue and alpha.
 - **Is padding set for each icon?** Taken as one number for the whole run, which also applies at a sheet's edges.
 
